@@ -1,0 +1,3 @@
+# Forever Upward
+
+A shedding card game with no highest play, served over TCP. SPEC.md has the brief.

@@ -1,0 +1,49 @@
+// The circle of twelve notes, and the chords that can be made from them.
+
+pub const circle = 12
+
+// A note is its number of steps up from C.
+pub type Note = Int where 0 <= it < circle
+
+const names: List<Text> = ["C", "C#", "D", "D#", "E", "F", "F#", "G", "G#", "A", "A#", "B"]
+
+pub fn name(note: Note) -> Text { names[note] }
+
+pub fn spell(notes: [Note]) -> Text { notes.map(note => name(note)).join(" ") }
+
+// Returns the note that's `steps` up the circle from this one, or down if that's negative.
+pub fn turn(note: Note, steps: Int) -> Note { (note + steps.floor_mod(circle)) % circle }
+
+// Reads a letter in either case, with an optional sharp or flat, or else a number from 0 to 11.
+pub fn parse_note(word: Str) -> Note? {
+  if word.parse_digits(10) is some(number) { return Note.of(number) }
+  letter = try word.bytes.first()
+  natural = try Note.of(try "c.d.ef.g.a.b".find(letter.lower_ascii()))
+  if not letter.is_letter() { return none }
+
+  match word[1..] {
+    "" => natural
+    "#" | "♯" => turn(natural, 1)
+    "b" | "B" | "♭" => turn(natural, -1)
+    else => none
+  }
+}
+
+// Three or four different notes. They're kept in order, so a chord has no trace of how it was
+// typed.
+pub type Chord { pub readonly notes: List<Note> }
+  where 3 <= notes.size <= 4 and every i in 1..notes.size { notes[i - 1] < notes[i] }
+
+pub fn Chord.of(notes: [Note]) -> Chord? {
+  if not (3 <= notes.size <= 4) { return none }
+  sorted = notes.sorted()
+  for i in 1..sorted.size {
+    if sorted[i - 1] == sorted[i] { return none }
+  }
+
+  Chord { notes: sorted }
+}
+
+Chord is Shown {
+  fn text(self) -> Text { spell(@notes) }
+}
