@@ -3,6 +3,8 @@ import net
 import tasks
 import server/listener
 import ./commands
+import ./ear
+import ./wording
 
 const max_line_size = 256
 
@@ -21,7 +23,8 @@ pub fn handle_connection(edit connection: listener.Connection) {
     }
 
     match command {
-      :show(chord) => connection.send("{chord}\n")
+      :compare(before, after) =>
+        connection.send(wording.comparison(before, after, ear.hear(before, after)))
       :quit => return connection.send("Goodbye.\n")
     }
   }

@@ -1,0 +1,19 @@
+// Helpers for the tests of several modules.
+import ./chords { Chord, Note }
+
+pub fn notes_of(text: Str) -> List<Note> {
+  text.words().map(word => chords.parse_note(word) else panic("not a note"))
+}
+
+pub fn chord(text: Str) -> Chord { Chord.of(notes_of(text)) else panic("not a chord") }
+
+// All 715 chords.
+pub fn every_chord() -> List<Chord> {
+  notes: List<Note> = [0, 1, 2, 3, 4, 5, 6, 7, 8, 9, 10, 11]
+  var found = List<Chord>()
+  for bits in 0..1 << 12 {
+    if Chord.of(notes.filter(note => (bits >> note) & 1 == 1)) is some(one) { found.push(one) }
+  }
+
+  found
+}
