@@ -1,4 +1,6 @@
 // Hears whether a chord rose, fell or hovered, by pairing the old notes with the new.
+part lemmas/pairings
+
 import ./chords { Chord, Note, circle }
 
 // No note is more than half the circle from another.
@@ -11,10 +13,18 @@ pub data Voice { from: Note, to: Note, steps: Steps }
 pub type Pairing = List<Voice>
 
 // How far the voices move in all, whichever way each goes.
-pub fn travel(pairing: [Voice]) -> Int { pairing.sum(voice => voice.steps.abs()) }
+pub fn travel(pairing: [Voice]) -> Int {
+  claim result == total_movement(pairing)
+
+  pairing.sum(voice => voice.steps.abs())
+}
 
 // How far the voices move upward overall.
-pub fn net(pairing: [Voice]) -> Int { pairing.sum(voice => voice.steps) }
+pub fn net(pairing: [Voice]) -> Int {
+  claim result == upward_movement(pairing)
+
+  pairing.sum(voice => voice.steps)
+}
 
 pub type Verdict = rose | fell | hovered
 
@@ -26,6 +36,16 @@ pub fn Hearing.verdict(self) -> Verdict {
 }
 
 pub fn hear(before: Chord, after: Chord) -> Hearing {
+  claim is_closest(result.lowest, before, after) and is_closest(result.highest, before, after)
+  claim every pairing: Pairing {
+    if is_closest(pairing, before, after) {
+      upward_movement(result.lowest) <= upward_movement(pairing) <= upward_movement(result.highest)
+    }
+  }
+
+  claim (result.verdict() == :rose) == rises(before, after)
+  claim (result.verdict() == :fell) == falls(before, after)
+
   candidates = pairings(before, after)
   nearest = candidates.min_by(pairing => travel(pairing)) else panic("any two chords can be paired")
   closest = candidates.filter(pairing => travel(pairing) == travel(nearest))
@@ -37,17 +57,61 @@ pub fn hear(before: Chord, after: Chord) -> Hearing {
 
 // Tries each way to give a partner to each note of the larger chord, which is a few hundred.
 fn pairings(before: Chord, after: Chord) -> List<Pairing> {
-  choices = if before.notes.size >= after.notes.size {
-    before.notes.map(from => after.notes.flat_map(to => voices(from, to)))
-  } else {
-    after.notes.map(to => before.notes.flat_map(from => voices(from, to)))
+  claim every pairing in result { is_pairing(pairing, before, after) }
+  claim every pairing: Pairing {
+    if is_pairing(pairing, before, after) {
+      any found in result { moves_alike(found, pairing) }
+    }
   }
 
-  combinations(choices).filter(pairing => uses_every_note(pairing, before, after))
+  all = voices_between(before, after)
+  choices = if before.notes.size >= after.notes.size {
+    before.notes.map(note => all.filter(voice => voice.from == note))
+  } else {
+    after.notes.map(note => all.filter(voice => voice.to == note))
+  }
+
+  prove every choice in choices {
+    every voice in choice { leads(voice, before, after) }
+  }
+
+  found = combinations(choices).filter(pairing => uses_every_note(pairing, before, after))
+  prove every pairing in found { is_pairing(pairing, before, after) } by {
+    prove takes_one_of_each(pairing, choices)
+    prove every i in 0..pairing.size { leads(pairing[i], before, after) } by {
+      prove choices[i].has(pairing[i])
+    }
+  }
+
+  prove every pairing: Pairing {
+    if is_pairing(pairing, before, after) {
+      any one in found { moves_alike(one, pairing) }
+    }
+  } by {
+    spec ordered = in_order(pairing, before, after)
+    prove takes_one_of_each(ordered, choices)
+    prove found.has(ordered)
+  }
+
+  found
+}
+
+fn voices_between(before: Chord, after: Chord) -> List<Voice> {
+  claim every voice in result { leads(voice, before, after) }
+  claim every voice: Voice {
+    if leads(voice, before, after) { result.has(voice) }
+  }
+
+  before.notes.flat_map(from => after.notes.flat_map(to => voices(from, to)))
 }
 
 // The shortest ways from one note to another. There are two if it's straight across the circle.
 fn voices(from: Note, to: Note) -> List<Voice> {
+  claim every voice in result { voice.from == from and voice.to == to and arrives(voice) }
+  claim every voice: Voice {
+    if voice.from == from and voice.to == to and arrives(voice) { result.has(voice) }
+  }
+
   up = (to - from).floor_mod(circle)
   var ways = List<Voice>()
   if up <= 6 { ways.push(Voice { from, to, steps: up }) }
@@ -57,11 +121,79 @@ fn voices(from: Note, to: Note) -> List<Voice> {
 
 // Every list that takes one voice from each of the choices, in order.
 fn combinations(choices: [List<Voice>]) -> List<Pairing> {
+  claim terminates
+  claim every pairing in result { takes_one_of_each(pairing, choices) }
+  claim every pairing: Pairing {
+    if takes_one_of_each(pairing, choices) { result.has(pairing) }
+  }
+
   last = choices.last() else return [[]]
-  combinations(choices[..choices.size - 1]).flat_map(start => last.map(voice => start + [voice]))
+  earlier = choices[..choices.size - 1]
+
+  // allow(deep-input): there is a choice for each note of a chord, so four at most.
+  starts = combinations(earlier)
+  found = starts.flat_map(start => last.map(voice => start + [voice]))
+  prove every pairing: Pairing {
+    if takes_one_of_each(pairing, choices) { found.has(pairing) }
+  } by {
+    spec start = pairing[..earlier.size]
+    prove takes_one_of_each(start, earlier)
+    prove starts.has(start)
+    prove last.has(pairing[earlier.size])
+    prove pairing == start + [pairing[earlier.size]]
+    prove last.map(voice => start + [voice]).has(pairing)
+  }
+
+  found
 }
 
 fn uses_every_note(pairing: [Voice], before: Chord, after: Chord) -> Bool {
   before.notes.all(note => pairing.any(voice => voice.from == note))
     and after.notes.all(note => pairing.any(voice => voice.to == note))
 }
+
+// The rule as SPEC.md gives it, for the claims above. Nothing here depends on the order of a
+// pairing's voices or of a chord's notes.
+
+pub spec fn rises(before: Chord, after: Chord) -> Bool {
+  every pairing: Pairing {
+    if is_closest(pairing, before, after) { upward_movement(pairing) > 0 }
+  }
+}
+
+pub spec fn falls(before: Chord, after: Chord) -> Bool {
+  every pairing: Pairing {
+    if is_closest(pairing, before, after) { upward_movement(pairing) < 0 }
+  }
+}
+
+pub spec fn is_closest(pairing: [Voice], before: Chord, after: Chord) -> Bool {
+  is_pairing(pairing, before, after) and every other: Pairing {
+    if is_pairing(other, before, after) { total_movement(pairing) <= total_movement(other) }
+  }
+}
+
+spec fn is_pairing(pairing: [Voice], before: Chord, after: Chord) -> Bool {
+  pairing.size == max(before.notes.size, after.notes.size)
+    and (every voice in pairing { leads(voice, before, after) })
+    and (every note in before.notes {
+      any voice in pairing { voice.from == note }
+    })
+    and (every note in after.notes {
+      any voice in pairing { voice.to == note }
+    })
+}
+
+spec fn leads(voice: Voice, before: Chord, after: Chord) -> Bool {
+  before.notes.has(voice.from) and after.notes.has(voice.to) and arrives(voice)
+}
+
+// The voice's steps take it to its new note, perhaps past the top or the bottom of the circle.
+spec fn arrives(voice: Voice) -> Bool {
+  end = voice.from + voice.steps
+  end == voice.to or end == voice.to + 12 or end == voice.to - 12
+}
+
+pub spec fn total_movement(pairing: [Voice]) -> Int { pairing.sum(voice => voice.steps.abs()) }
+
+pub spec fn upward_movement(pairing: [Voice]) -> Int { pairing.sum(voice => voice.steps) }
