@@ -35,8 +35,12 @@ pub type Chord { pub readonly notes: List<Note> }
   where 3 <= notes.size <= 4 and every i in 1..notes.size { notes[i - 1] < notes[i] }
 
 pub fn Chord.of(notes: [Note]) -> Chord? {
+  claim (result is not none) == (3 <= notes.size <= 4 and notes.all_distinct(note => note))
+  claim if result is some(chord) { is_permutation(chord.notes, notes) }
+
   if not (3 <= notes.size <= 4) { return none }
   sorted = notes.sorted()
+  proof permutation_distinct(sorted, notes, note => note)
   for i in 1..sorted.size {
     if sorted[i - 1] == sorted[i] { return none }
   }

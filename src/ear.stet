@@ -1,5 +1,5 @@
 // Hears whether a chord rose, fell or hovered, by pairing the old notes with the new.
-part lemmas/pairings
+part lemmas/pairings, lemmas/laws
 
 import ./chords { Chord, Note, circle }
 
@@ -36,13 +36,7 @@ pub fn Hearing.verdict(self) -> Verdict {
 }
 
 pub fn hear(before: Chord, after: Chord) -> Hearing {
-  claim is_closest(result.lowest, before, after) and is_closest(result.highest, before, after)
-  claim every pairing: Pairing {
-    if is_closest(pairing, before, after) {
-      upward_movement(result.lowest) <= upward_movement(pairing) <= upward_movement(result.highest)
-    }
-  }
-
+  claim has_extremes(result, before, after)
   claim (result.verdict() == :rose) == rises(before, after)
   claim (result.verdict() == :fell) == falls(before, after)
 
@@ -165,6 +159,18 @@ pub spec fn falls(before: Chord, after: Chord) -> Bool {
   every pairing: Pairing {
     if is_closest(pairing, before, after) { upward_movement(pairing) < 0 }
   }
+}
+
+pub spec fn has_extremes(hearing: Hearing, before: Chord, after: Chord) -> Bool {
+  is_closest(hearing.lowest, before, after)
+    and is_closest(hearing.highest, before, after)
+    and every pairing: Pairing {
+      if is_closest(pairing, before, after) {
+        upward_movement(hearing.lowest)
+          <= upward_movement(pairing)
+          <= upward_movement(hearing.highest)
+      }
+    }
 }
 
 pub spec fn is_closest(pairing: [Voice], before: Chord, after: Chord) -> Bool {

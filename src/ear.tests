@@ -74,3 +74,28 @@ test "every chord is heard as the model hears it, after chords of several shapes
 test "any two chords are heard as the model hears them" (before: Chord, after: Chord) {
   expect_as_model(before, after)
 }
+
+fn turned(chord: Chord, steps: Int) -> Chord {
+  Chord.of(chord.notes.map(note => chords.turn(note, steps))) else panic("notes were merged")
+}
+
+test "turning both chords keeps the verdict" (before: Chord, after: Chord, steps: Int) {
+  expect hear(turned(before, steps), turned(after, steps)).verdict()
+    == hear(before, after).verdict()
+}
+
+test "a chord that rose falls when it's played back" (before: Chord, after: Chord) {
+  expect (hear(before, after).verdict() == :rose) == (hear(after, before).verdict() == :fell)
+}
+
+test "there's no highest chord" {
+  for before in every_chord() { expect hear(before, turned(before, 1)).verdict() == :rose }
+}
+
+test "every chord can be paired with every other" {
+  set_time_limit(120s)
+  all = every_chord()
+  for before in all {
+    for after in all { expect hear(before, after).lowest.size >= 3 }
+  }
+}
