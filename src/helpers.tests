@@ -1,5 +1,6 @@
 // Helpers for the tests of several modules.
 import ./chords { Chord, Note }
+import ./ear
 
 pub fn notes_of(text: Str) -> List<Note> {
   text.words().map(word => chords.parse_note(word) else panic("not a note"))
@@ -16,4 +17,10 @@ pub fn every_chord() -> List<Chord> {
   }
 
   found
+}
+
+pub fn rising_chord(top: Chord, hand: [Note]) -> Chord? {
+  every_chord().first_where(choice => {
+    choice.notes.all(note => hand.has(note)) and ear.hear(top, choice).verdict() == :rose
+  })
 }

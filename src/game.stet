@@ -1,0 +1,123 @@
+// The rules of one game, from the deal to the win. It's all decided by the deck and the moves.
+import ./chords { Chord, Note, circle }
+import ./ear { Hearing }
+
+pub const min_players = 2
+pub const max_players = 6
+pub const hand_size = 14
+const copies = 10  // of each note, in a full pack
+const opening: List<Note> = [0, 4, 7]
+
+pub data Seat { name: Text, hand: List<Note> }
+
+pub type Game {
+  pub readonly seats: List<Seat>,
+  pub readonly turn: Size,         // the seat that moves next
+  pub readonly top: Chord,         // the chord to rise from
+  pub readonly stock: List<Note>,  // drawn from the end
+} where turn < seats.size
+
+// The full pack, less the opening chord.
+pub fn shuffled_deck() -> List<Note> {
+  var deck = List<Note>()
+  for note in 0..circle {
+    deck.grow_by(if opening.has(note) { copies - 1 } else { copies }, note)
+  }
+
+  for at in 0..deck.size { deck.swap(at, Random.below(at + 1)) }
+  deck
+}
+
+pub fn Game.deal(names: [Text], take deck: List<Note>) -> Game {
+  require min_players <= names.size <= max_players, deck.size > names.size * hand_size
+
+  var seats = List<Seat>()
+  for name in names {
+    seats.push(Seat { name, hand: deck.split_off(deck.size - hand_size) })
+  }
+
+  Game { seats, turn: 0, top: Chord.of(opening) else panic("C E G is a chord"), stock: deck }
+}
+
+pub fn Game.mover(self) -> Text { @seats[@turn].name }
+
+pub fn Game.is_over(self) -> Bool {
+  @seats.size < min_players or @stock.is_empty() or @seats.any(seat => seat.hand.is_empty())
+}
+
+// Once the game is over, these are the players who have won. They have the fewest cards.
+pub fn Game.winners(self) -> List<Text> {
+  @seats
+    .filter(seat => @seats.all(other => seat.hand.size <= other.hand.size))
+    .map(seat => seat.name)
+}
+
+pub type Refusal = game_over | not_your_turn | not_held(Note)
+
+// What came of playing a chord.
+pub data Outcome { hearing: Hearing, drawn: List<Note> }
+
+// A chord that rises is laid on the table. Any other stays in the hand, and costs its player cards.
+pub fn Game.play(edit self, player: Str, chord: Chord) -> Outcome fails Refusal {
+  @check_turn(player)
+  for note in chord.notes {
+    if not @seats[@turn].hand.has(note) { fail Refusal.not_held(note) }
+  }
+
+  hearing = ear.hear(@top, chord)
+  verdict = hearing.verdict()
+  if verdict == :rose { @lay(chord) }
+  drawn = @draw(cards_owed(verdict, @seats[@turn].hand.size))
+  @end_turn()
+  Outcome { hearing, drawn }
+}
+
+// One or two cards can't make a chord, so a player who is left with those draws back up to three.
+table cards_owed(verdict: ear.Verdict, held: Size) -> Size {
+  :fell    | _ => 2
+  :hovered | _ => 1
+  :rose    | 1 => 2
+  :rose    | 2 => 1
+  :rose    | _ => 0
+}
+
+// Ends the turn with no chord, and returns the card that this costs.
+pub fn Game.pass(edit self, player: Str) -> List<Note> fails Refusal {
+  @check_turn(player)
+  drawn = @draw(1)
+  @end_turn()
+  drawn
+}
+
+// The player's cards go under the stock, and the others play on.
+pub fn Game.leave(edit self, at: Size) {
+  require at < @seats.size, @seats.size >= min_players
+
+  @turn = if at < @turn { @turn - 1 } else if @turn == @seats.size - 1 { 0 } else { @turn }
+  @stock = @seats.remove(at).hand + @stock
+}
+
+fn Game.check_turn(self, player: Str) fails Refusal {
+  if @is_over() { fail Refusal.game_over }
+  if player != @mover() { fail Refusal.not_your_turn }
+}
+
+// The chord that's beaten goes under the stock.
+fn Game.lay(edit self, chord: Chord) {
+  edit hand = @seats[@turn].hand
+  for note in chord.notes {
+    hand.remove(hand.find(note) else panic("the player holds the chord"))
+  }
+
+  @stock = @top.notes + @stock
+  @top = chord
+}
+
+// The stock may have fewer cards than are owed, and then the game ends as it's emptied.
+fn Game.draw(edit self, count: Size) -> List<Note> {
+  drawn = @stock.split_off(@stock.size - min(count, @stock.size))
+  @seats[@turn].hand.extend(drawn)
+  drawn
+}
+
+fn Game.end_turn(edit self) { @turn = (@turn + 1) % @seats.size }

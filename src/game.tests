@@ -1,0 +1,94 @@
+import ./helpers { chord, notes_of }
+
+// A game with C E G on the table. The players are named a, b, c and so on, and it's a's turn.
+fn game_with(hands: [Str], stock: Str = "B A# A G#") -> Game {
+  seats =
+    List.filled_by(hands.size, i => Seat { name: "abcdef"[i..i + 1], hand: notes_of(hands[i]) })
+  Game { seats, turn: 0, top: chord("C E G"), stock: notes_of(stock) }
+}
+
+fn Game.hand(self, at: Int) -> Text { chords.spell(@seats[at].hand.sorted()) }
+
+fn Game.all_cards(self) -> List<Note> {
+  (@stock + @top.notes + @seats.flat_map(seat => seat.hand)).sorted()
+}
+
+test "a deal shares out a full pack" {
+  players = each(min_players..=max_players)
+  game = Game.deal(List.filled_by(players, i => "player{i}"), shuffled_deck())
+  expect game.seats.size == players and game.seats.all(seat => seat.hand.size == 14)
+  expect game.all_cards().map(note => Int(note)) == List.filled_by(120, i => i / 10)
+  expect not game.is_over()
+  expect shuffled_deck() != shuffled_deck()
+}
+
+test "a rising chord is shed, and the beaten one goes under the stock" {
+  var game = game_with(["C C D F F A", "D E F"])
+  expect game.play("a", chord("C F A")).drawn == []
+  expect game.hand(0) == "C D F" and game.top == chord("C F A") and game.mover() == "b"
+  expect game.stock == notes_of("C E G B A# A G#")
+}
+
+test "a fall costs two cards, and a hover or a pass costs one" {
+  var game = game_with(["B D G", "C E G", "D D D"], "C B A# A G#")
+  expect game.play("a", chord("B D G")).hearing.verdict() == :fell
+  expect game.play("b", chord("C E G")).hearing.verdict() == :hovered
+  expect game.pass("c") == notes_of("B")
+  expect game.hand(0) == "D G G# A B" and game.hand(1) == "C E G A#" and game.hand(2) == "D D D B"
+  expect game.top == chord("C E G") and game.mover() == "a"
+}
+
+test "a player who is left with one or two cards draws back up to three" {
+  var game = game_with([each("C F A D", "C F A D D"), "D E F"])
+  _ = game.play("a", chord("C F A"))
+  expect game.seats[0].hand.size == 3 and not game.is_over()
+}
+
+test "a move is refused out of turn, or without the cards" {
+  start = game_with(["C F G", "C F A"])
+  var game = copy start
+  expect game.play("b", chord("C F A")) fails :not_your_turn
+  expect game.pass("b") fails :not_your_turn
+  expect game.play("a", chord("C F A")) fails :not_held(9)
+  expect game == start
+}
+
+test "the first to empty their hand wins" {
+  var game = game_with(["C F A", "D E F"])
+  _ = game.play("a", chord("C F A"))
+  expect game.is_over() and game.winners() == ["a"]
+  expect game.pass("b") fails :game_over
+}
+
+test "when the stock runs out, those with the fewest cards win" {
+  var game = game_with(["B D G", "C E G", "D D D"], "A")
+  expect game.play("a", chord("B D G")).drawn == notes_of("A")
+  expect game.is_over() and game.winners() == ["b", "c"]
+}
+
+test "when a player leaves, the turn stays put, or moves on if it was theirs" {
+  (turn, leaver) = (each(0..3), each(0..3))
+  var game = Game { ..game_with(["C C C", "D D D", "E E E"]), turn }
+  next = game.seats[if turn == leaver { (turn + 1) % 3 } else { turn }].name
+  game.leave(leaver)
+  expect game.mover() == next and not game.is_over()
+
+  game.leave(each(0, 1))
+  expect game.is_over() and game.winners() == [game.seats[0].name]
+}
+
+test "players who rise whenever they can finish the game, with every card accounted for" {
+  var game = Game.deal(List.filled_by(each(2..=6), i => "player{i}"), shuffled_deck())
+  cards = game.all_cards()
+  for _ in 0..200 {
+    if game.is_over() { break }
+    match helpers.rising_chord(game.top, game.seats[game.turn].hand) {
+      some(choice) => _ = game.play(game.mover(), choice)
+      none => _ = game.pass(game.mover())
+    }
+
+    expect game.all_cards() == cards
+  }
+
+  expect game.seats.count(seat => seat.hand.is_empty()) == 1
+}
