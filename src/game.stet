@@ -5,6 +5,7 @@ import ./ear { Hearing }
 pub const min_players = 2
 pub const max_players = 6
 pub const hand_size = 14
+pub const lap = circle
 const copies = 10  // of each note, in a full pack
 const opening: List<Note> = [0, 4, 7]
 
@@ -12,9 +13,10 @@ pub data Seat { name: Text, hand: List<Note> }
 
 pub type Game {
   pub readonly seats: List<Seat>,
-  pub readonly turn: Size,         // the seat that moves next
-  pub readonly top: Chord,         // the chord to rise from
-  pub readonly stock: List<Note>,  // drawn from the end
+  pub readonly turn: Size,                          // the seat that moves next
+  pub readonly top: Chord,                          // the chord to rise from
+  pub readonly stock: List<Note>,                   // drawn from the end
+  pub readonly climb: Int where 0 <= it < lap = 0,  // the steps risen so far in this lap
 } where turn < seats.size
 
 // The full pack, less the opening chord.
@@ -55,9 +57,10 @@ pub fn Game.winners(self) -> List<Text> {
 pub type Refusal = game_over | not_your_turn | not_held(Note)
 
 // What came of playing a chord.
-pub data Outcome { hearing: Hearing, drawn: List<Note> }
+pub data Outcome { hearing: Hearing, drawn: List<Note>, completes_lap: Bool }
 
 // A chord that rises is laid on the table. Any other stays in the hand, and costs its player cards.
+// Completing a lap earns another turn.
 pub fn Game.play(edit self, player: Str, chord: Chord) -> Outcome fails Refusal {
   @check_turn(player)
   for note in chord.notes {
@@ -66,10 +69,17 @@ pub fn Game.play(edit self, player: Str, chord: Chord) -> Outcome fails Refusal 
 
   hearing = ear.hear(@top, chord)
   verdict = hearing.verdict()
-  if verdict == :rose { @lay(chord) }
+  var completes_lap = false
+  if verdict == :rose {
+    @lay(chord)
+    height = @climb + ear.net(hearing.lowest)
+    completes_lap = height >= lap
+    @climb = height % lap
+  }
+
   drawn = @draw(cards_owed(verdict, @seats[@turn].hand.size))
-  @end_turn()
-  Outcome { hearing, drawn }
+  if not completes_lap { @end_turn() }
+  Outcome { hearing, drawn, completes_lap }
 }
 
 // One or two cards can't make a chord, so a player who is left with those draws back up to three.

@@ -44,6 +44,41 @@ test "a player who is left with one or two cards draws back up to three" {
   expect game.seats[0].hand.size == 3 and not game.is_over()
 }
 
+test "whoever brings the climb to twelve completes a lap, and plays again" {
+  var game = game_with(["C# E G A# D# F# A C B B B", "D F G# B C C C"])
+  game.top = chord("C D# F# A")
+  expect not game.play("a", chord("C# E G A#")).completes_lap
+  expect not game.play("b", chord("D F G# B")).completes_lap
+  expect game.climb == 8
+  expect game.play("a", chord("C D# F# A")).completes_lap
+  expect game.climb == 0 and game.mover() == "a"
+}
+
+test "steps beyond a lap count toward the next" {
+  var game = Game { ..game_with(["C F A D D D", "D E F"]), climb: 11 }
+  expect game.play("a", chord("C F A")).completes_lap
+  expect game.climb == 2
+}
+
+test "only a rise moves the climb" {
+  // The first hovers, though one of its closest pairings goes up six, and the second falls.
+  var game = Game { ..game_with(["D F# A# B D# G", "D E F"]), top: chord("C E G#"), climb: 11 }
+  expect not game.play("a", chord(each("D F# A#", "B D# G"))).completes_lap
+  expect game.climb == 11 and game.mover() == "b"
+}
+
+test "when the closest pairings rise by different amounts, the smallest counts" {
+  top = chord("C E G")
+  choice = helpers.every_chord().first_where(other => {
+    hearing = ear.hear(top, other)
+    0 < ear.net(hearing.lowest) < ear.net(hearing.highest)
+  }) else panic("there is such a chord")
+
+  var game = game_with([choice.text(), "D E F"])
+  hearing = game.play("a", choice).hearing
+  expect game.climb == ear.net(hearing.lowest)
+}
+
 test "a move is refused out of turn, or without the cards" {
   start = game_with(["C F G", "C F A"])
   var game = copy start
