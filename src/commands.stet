@@ -1,17 +1,27 @@
 // Turns a line that a player typed into a command.
 import ./chords { Chord, Note }
 
-pub type Command = compare(before: Chord, after: Chord) | quit
+const max_name_size = 16
+const default_table = "main"
 
-pub type BadCommand = unknown | not_a_note | not_a_chord | not_a_comparison
+pub type Command =
+  | help
+  | tables
+  | compare(before: Chord, after: Chord)
+  | join(name: Text, room: Text)
+  | leave
+  | quit
+
+pub type BadCommand = unknown | not_a_note | not_a_chord | not_a_comparison | not_a_name
 
 pub BadCommand is Shown {
   fn text(self) -> Text {
     match self {
-      :unknown => "That isn't a command."
+      :unknown => "That isn't a command. Type help to see them."
       :not_a_note => "The notes are C C# D D# E F F# G G# A A# B. Flats and 0 to 11 work too."
       :not_a_chord => "A chord is three or four different notes, such as C E G."
       :not_a_comparison => "Give two chords, as in: compare C E G to C F A"
+      :not_a_name => "Type join NAME, or join NAME TABLE. Each is up to {max_name_size} letters (a to z) or digits."
     }
   }
 }
@@ -21,10 +31,16 @@ pub fn parse(line: Str) -> Command fails BadCommand {
   words = lower.words().list()
   verb = words.first() else fail BadCommand.unknown
   match (verb, words[1..]) {
+    ("help", []) => :help
+    ("tables", []) => :tables
     ("compare", rest) => {
       at = rest.find("to") else fail BadCommand.not_a_comparison
       :compare(parse_chord(rest[..at]), parse_chord(rest[at + 1..]))
     }
+    ("join", [name]) => :join(parse_name(name), default_table)
+    ("join", [name, room]) => :join(parse_name(name), parse_name(room))
+    ("join", _) => fail BadCommand.not_a_name
+    ("leave", []) => :leave
     ("quit", []) => :quit
     else => fail BadCommand.unknown
   }
@@ -37,4 +53,11 @@ fn parse_chord(words: [Str]) -> Chord fails BadCommand {
   }
 
   Chord.of(notes) else fail BadCommand.not_a_chord
+}
+
+// Other players see a name, so it can't hold anything that would pass for the server's own words.
+fn parse_name(word: Str) -> Text fails BadCommand {
+  is_plain = word.bytes.all(byte => byte.is_letter() or byte.is_digit())
+  if word.size > max_name_size or not is_plain { fail BadCommand.not_a_name }
+  word
 }

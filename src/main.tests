@@ -1,5 +1,7 @@
 // These tests run the real main on a simulated network and clock.
-import server/scenarios { checkpoint, send_sigterm, write_bytes }
+import tasks
+import server/scenarios { checkpoint, close, send_sigterm, wait, write_bytes }
+import ./wording
 
 fn with_server(scenario: fn()) {
   scenarios.run(main, settings: ["--listen", "127.0.0.1:8090"], scenario)
@@ -12,9 +14,16 @@ fn send(connection: Str, text: Str) -> Text {
 
 fn receive(connection: Str) -> Text { send(connection, "") }
 
+fn connect(connections: [Str]) {
+  for connection in connections { expect receive(connection) == wording.welcome }
+}
+
 test "a mistake is explained, and the connection stays open until quit" with scenarios {
   with_server(() => {
-    expect send("ann", "dance\n") == "That isn't a command.\n"
+    connect(["ann"])
+    expect send("ann", " \n") == ""
+    expect send("ann", "help\n") == wording.help
+    expect send("ann", "dance\n") == "That isn't a command. Type help to see them.\n"
     expect send("ann", "compare C E to C E G\n")
       .starts_with("A chord is three or four different notes")
     expect send("ann", "compare C E G to C E H\n").starts_with("The notes are C C# D")
@@ -28,6 +37,7 @@ test "a mistake is explained, and the connection stays open until quit" with sce
 
 test "compare shows the pairing, however the notes are typed" with scenarios {
   with_server(() => {
+    connect(["ann"])
     rise = """
       From C E G to C F A, the chord rose.
         C>C 0, E>F +1, G>A +2  (moves 3, net +3)
@@ -42,6 +52,80 @@ test "compare shows the pairing, however the notes are typed" with scenarios {
         C>D +2, E>F# +2, G#>A# +2  (moves 6, net +6)
 
       """
+  })
+}
+
+test "players at a table hear of each other, and not of other tables" with scenarios {
+  with_server(() => {
+    connect(["ann", "bob", "cy"])
+    expect send("ann", "join Ann\n") == "ann sits down. Table main: ann.\n"
+    expect send("bob", "join bob\n") == "bob sits down. Table main: ann, bob.\n"
+    expect send("cy", "join ann attic\n") == "ann sits down. Table attic: ann.\n"
+    expect receive("ann") == "bob sits down. Table main: ann, bob.\n"
+    expect send("cy", "tables\n") == "Table attic: ann.\nTable main: ann, bob.\n"
+
+    close("bob")
+    expect receive("ann") == "bob leaves the table.\n"
+    expect send("ann", "leave\n") == "ann leaves the table.\n"
+    expect send("cy", "quit\n") == "Goodbye.\n"
+    expect send("ann", "tables\n").starts_with("No table is waiting")
+  })
+}
+
+test "a seat needs a plain name, and a client gets only one" with scenarios {
+  with_server(() => {
+    connect(["ann"])
+    for name in ["", "a b c", "a\u{1b}[2J", "x".repeat(17), "ann a:b"] {
+      expect send("ann", "join {name}\n").starts_with("Type join NAME")
+    }
+
+    expect send("ann", "leave\n").starts_with("You aren't at a table")
+    expect send("ann", "join {"x".repeat(16)}\n").contains("sits down")
+    expect send("ann", "join ann attic\n").starts_with("You're already at a table")
+  })
+}
+
+test "of those who join at once, one gets a name, and six get seats" with scenarios {
+  with_server(() => {
+    same = simulate(only: [], () => tasks.map_index(3, i => send("twin{i}", "join ann attic\n")))
+    expect same.count(reply => reply.contains("ann sits down")) == 1
+    expect same.count(reply => reply.contains("has that name")) == 2
+
+    many = simulate(only: [], () => tasks.map_index(7, i => send("p{i}", "join p{i}\n")))
+    expect many.count(reply => reply.contains("sits down")) == 6
+    expect many.count(reply => reply.contains("That table is full")) == 1
+  })
+}
+
+test "a long list of tables is cut short" with scenarios {
+  with_server(() => {
+    for i in 0..22 { _ = send("p{i}", "join p t{i}\n") }
+    lines = send("p0", "tables\n")
+    expect lines.count("Table ") == 20 and lines.ends_with("And 2 more.\n")
+  })
+}
+
+test "a client that stops reading holds nobody up, and is dropped" with scenarios {
+  with_server(() => {
+    _ = send("deaf", "join deaf\n")
+    for _ in 0..15 {
+      expect send("bob", "join bob\nleave\n".repeat(200)).count("bob leaves the table") == 200
+    }
+
+    backlog = write_bytes("deaf", "", 1s)
+    expect backlog.bytes().ends_with("You fell too far behind. Goodbye.\n") and backlog.is_closed()
+    expect send("bob", "tables\n").starts_with("No table is waiting")
+  })
+}
+
+test "a client may be quiet for an hour, but can't send an endless line" with scenarios {
+  with_server(() => {
+    connect(["ann", "bob"])
+    expect send("bob", "x".repeat(300)) == "That line is too long. Goodbye.\n"
+    wait(59m)
+    expect receive("ann") == ""
+    wait(1m)
+    expect receive("ann") == "You've been quiet for too long. Goodbye.\n"
   })
 }
 

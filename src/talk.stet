@@ -1,32 +1,53 @@
 // Handles one connection: it reads each line, and sends what the player is told.
 import net
+import shared_state
 import tasks
 import server/listener
 import ./commands
-import ./ear
-import ./wording
+import ./hall { Shared }
+import ./room { ClientId }
 
 const max_line_size = 256
 
 pub const options: listener.Options = listener.Options {
+  idle_timeout: 1h,  // A player may wait a long time for others, with nothing to type.
   shutdown_timeout: 4s,
-  limits: tasks.Limits { cpu: :per_slice(10s), memory: (1 << 20) + 16 * max_line_size },
+  memory_per_connection: 3 * hall.max_outbox_size,
+  limits: tasks.Limits { cpu: :per_slice(10s), memory: 8 << 20 },
+}
+
+// However a connection ends, its Visit is dropped, and that gives up its seat.
+unique type Visit { client: ClientId } cleanup disconnect(client)
+
+fn disconnect(client: ClientId) {
+  shared_state.change(Shared, (state, tx) => state.disconnect(edit tx, client))
 }
 
 pub fn handle_connection(edit connection: listener.Connection) {
+  visit = Visit { client: shared_state.change(Shared, (state, _) => state.connect()) }
   loop {
-    connection.mark_idle()  // A shutdown doesn't wait for a connection that is between requests.
-    line = connection.read_line(max_line_size).utf8_lossy()
-    command = commands.parse(line) catch mistake {
-      connection.send("{mistake}\n")
-      continue
-    }
+    outbox = shared_state.change(Shared, (state, _) => state.take_outbox(visit.client))
+    connection.send(outbox.text)
+    if outbox.is_last { return }
 
-    match command {
-      :compare(before, after) =>
-        connection.send(wording.comparison(before, after, ear.hear(before, after)))
-      :quit => return connection.send("Goodbye.\n")
-    }
+    connection.mark_idle()  // A shutdown doesn't wait for a connection that is between requests.
+    line = connection.read_line_or(
+      max_line_size,
+      hall.output_signal(visit.client),
+      () => shared_state.read(Shared, state => state.has_output(visit.client)),
+    ) else continue
+    obey(visit.client, line.utf8_lossy())
+  }
+}
+
+// A refusal goes through the outbox too, so that it follows the news that led to it.
+fn obey(client: ClientId, line: Str) {
+  if line.is_blank() { return }
+  {
+    command = commands.parse(line)
+    shared_state.change(Shared, (state, tx) => state.run(edit tx, client, command))
+  } catch refusal {
+    shared_state.change(Shared, (state, tx) => state.tell(edit tx, client, "{refusal}\n"))
   }
 }
 

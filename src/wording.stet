@@ -2,6 +2,22 @@
 import ./chords { Chord }
 import ./ear { Hearing, Voice }
 
+pub const welcome: Text = """
+  FOREVER UPWARD
+  Race to empty your hand, by laying chords that seem to rise forever.
+  Type join NAME to sit down, or help for the rules.
+
+  """
+
+pub const help: Text = """
+  Commands
+    join NAME [TABLE]       sit down at a table, which is made if it's new
+    tables                  list the tables that are waiting for players
+    compare C E G to C F A  see how any two chords are heard
+    leave, quit             leave the table, or the server
+
+  """
+
 fn signed(steps: Int) -> Text {
   if steps > 0 { "+{steps}" } else { "{steps}" }
 }

@@ -1,0 +1,107 @@
+// The state that all connections share: the tables, and what each client has yet to be sent.
+// A change runs on a draft, so one that's refused or that panics leaves everything as it was.
+import shared_state { SharedState, Table, Tx, Visitor }
+import tasks
+import ./commands { Command }
+import ./ear
+import ./room { ClientId, Message, Refusal, Room }
+import ./wording
+
+pub const max_outbox_size = 32 << 10  // A client that falls further behind is disconnected.
+const max_listed = 20
+const output_added = tasks.Notify.new()
+
+// If `is_last` is set, the connection ends after this text.
+pub data Outbox { text: Text = "", is_last: Bool = false }
+
+data Client { outbox: Outbox = Outbox {}, room: Text? = none }
+
+pub shared port Shared = SharedState<Hall>
+
+// A room exists for as long as someone sits in it.
+pub type Hall {
+  clients: Table<ClientId, Client> = Table(),
+  rooms: Table<Text, Room> = Table(),
+  last_id: ClientId = 0,
+}
+
+fn Hall.visit_tables(edit self, edit visitor: Visitor) {
+  @clients.visit(edit visitor)
+  @rooms.visit(edit visitor)
+}
+
+pub fn new() -> SharedState<Hall> { shared_state.new(Hall {}, Hall.visit_tables) }
+
+pub fn output_signal(client: ClientId) -> tasks.Notify { output_added.derive(client) }
+
+pub fn Hall.connect(edit self) -> ClientId {
+  @last_id += 1
+  @clients.put(@last_id, Client { outbox: Outbox { text: wording.welcome } })
+  @last_id
+}
+
+pub fn Hall.disconnect(edit self, edit tx: Tx, client: ClientId) {
+  if @clients.at(client).room is some(name) { @unseat(edit tx, client, name) }
+  @clients.remove(client)
+}
+
+pub fn Hall.has_output(self, client: ClientId) -> Bool { @clients.at(client).outbox.text != "" }
+
+pub fn Hall.take_outbox(edit self, client: ClientId) -> Outbox {
+  replace(edit @clients.at_to_edit(client).outbox, Outbox {})
+}
+
+pub fn Hall.tell(edit self, edit tx: Tx, client: ClientId, text: Str) {
+  edit outbox = @clients.at_to_edit(client).outbox
+  if outbox.is_last { return }
+  outbox.is_last = outbox.text.size + text.size > max_outbox_size
+  outbox.text.add(if outbox.is_last { "You fell too far behind. Goodbye.\n" } else { text })
+  tx.wake_all(output_signal(client))
+}
+
+pub fn Hall.run(edit self, edit tx: Tx, client: ClientId, command: Command) {
+  match command {
+    :help => @tell(edit tx, client, wording.help)
+    :tables => @tell(edit tx, client, @listing())
+    :compare(before, after) =>
+      @tell(edit tx, client, wording.comparison(before, after, ear.hear(before, after)))
+    :join(name, room_name) => @seat(edit tx, client, name, room_name)
+    :leave => @unseat(edit tx, client, @room_of(client))
+    :quit => {
+      @tell(edit tx, client, "Goodbye.\n")
+      @clients.at_to_edit(client).outbox.is_last = true
+    }
+  }
+}
+
+fn Hall.room_of(self, client: ClientId) -> Text {
+  @clients.at(client).room else fail Refusal.not_seated
+}
+
+fn Hall.seat(edit self, edit tx: Tx, client: ClientId, name: Str, room_name: Str) {
+  if @clients.at(client).room is not none { fail Refusal.already_seated }
+  @clients.at_to_edit(client).room = room_name
+  messages = @rooms.get_or_insert(room_name, Room(room_name)).join(client, name)
+  @deliver(edit tx, messages)
+}
+
+fn Hall.unseat(edit self, edit tx: Tx, client: ClientId, room_name: Text) {
+  @clients.at_to_edit(client).room = none
+  messages = @rooms.at_to_edit(room_name).leave(client)
+  if @rooms.at(room_name).members.is_empty() { @rooms.remove(room_name) }
+  @deliver(edit tx, messages)
+}
+
+fn Hall.deliver(edit self, edit tx: Tx, messages: [Message]) {
+  for message in messages { @tell(edit tx, message.to, message.text) }
+}
+
+fn Hall.listing(self) -> Text {
+  names = @rooms.keys().sorted()
+  if names.is_empty() {
+    return "No table is waiting for players. Start one with: join NAME\n"
+  }
+
+  lines = names.first_items(max_listed).map(name => @rooms.at(name).summary()).join("")
+  if names.size > max_listed { "{lines}And {names.size - max_listed} more.\n" } else { lines }
+}
