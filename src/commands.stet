@@ -9,6 +9,10 @@ pub type Command =
   | tables
   | compare(before: Chord, after: Chord)
   | join(name: Text, room: Text)
+  | start
+  | play(Chord)
+  | pass
+  | look
   | leave
   | quit
 
@@ -40,9 +44,16 @@ pub fn parse(line: Str) -> Command fails BadCommand {
     ("join", [name]) => :join(parse_name(name), default_table)
     ("join", [name, room]) => :join(parse_name(name), parse_name(room))
     ("join", _) => fail BadCommand.not_a_name
+    ("start", []) => :start
+    ("play", notes) => :play(parse_chord(notes))
+    ("pass", []) => :pass
+    ("look", []) => :look
     ("leave", []) => :leave
     ("quit", []) => :quit
-    else => fail BadCommand.unknown
+    else => {
+      if chords.parse_note(verb) is none { fail BadCommand.unknown }
+      :play(parse_chord(words))
+    }
   }
 }
 

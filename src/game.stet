@@ -56,6 +56,16 @@ pub fn Game.winners(self) -> List<Text> {
 
 pub type Refusal = game_over | not_your_turn | not_held(Note)
 
+pub Refusal is Shown {
+  fn text(self) -> Text {
+    match self {
+      :game_over => "The game is over."
+      :not_your_turn => "It isn't your turn."
+      :not_held(note) => "You don't hold {chords.name(note)}."
+    }
+  }
+}
+
 // What came of playing a chord.
 pub data Outcome { hearing: Hearing, drawn: List<Note>, completes_lap: Bool }
 

@@ -4,6 +4,7 @@ import shared_state { SharedState, Table, Tx, Visitor }
 import tasks
 import ./commands { Command }
 import ./ear
+import ./game
 import ./room { ClientId, Message, Refusal, Room }
 import ./wording
 
@@ -63,9 +64,15 @@ pub fn Hall.run(edit self, edit tx: Tx, client: ClientId, command: Command) {
   match command {
     :help => @tell(edit tx, client, wording.help)
     :tables => @tell(edit tx, client, @listing())
-    :compare(before, after) =>
+    :compare(before, after) => {
+      if @is_playing(client) { fail Refusal.no_peeking }
       @tell(edit tx, client, wording.comparison(before, after, ear.hear(before, after)))
+    }
     :join(name, room_name) => @seat(edit tx, client, name, room_name)
+    :start => @act(edit tx, client, (edit room) => room.start(game.shuffled_deck()))
+    :play(chord) => @act(edit tx, client, (edit room) => room.play(client, chord))
+    :pass => @act(edit tx, client, (edit room) => room.pass(client))
+    :look => @tell(edit tx, client, @rooms.at(@room_of(client)).look(client))
     :leave => @unseat(edit tx, client, @room_of(client))
     :quit => {
       @tell(edit tx, client, "Goodbye.\n")
@@ -76,6 +83,22 @@ pub fn Hall.run(edit self, edit tx: Tx, client: ClientId, command: Command) {
 
 fn Hall.room_of(self, client: ClientId) -> Text {
   @clients.at(client).room else fail Refusal.not_seated
+}
+
+fn Hall.is_playing(self, client: ClientId) -> Bool {
+  @clients.at(client).room is some(name) and @rooms.at(name).is_playing()
+}
+
+// Changes the client's room, and sends the messages that come of it.
+fn Hall.act<E>(
+  edit self,
+  edit tx: Tx,
+  client: ClientId,
+  change: fn(edit Room) -> List<Message> fails E,
+) {
+  name = @room_of(client)
+  messages = change(edit @rooms.at_to_edit(name))
+  @deliver(edit tx, messages)
 }
 
 fn Hall.seat(edit self, edit tx: Tx, client: ClientId, name: Str, room_name: Str) {
@@ -97,7 +120,7 @@ fn Hall.deliver(edit self, edit tx: Tx, messages: [Message]) {
 }
 
 fn Hall.listing(self) -> Text {
-  names = @rooms.keys().sorted()
+  names = @rooms.keys_where((_, room) => not room.is_playing()).sorted()
   if names.is_empty() {
     return "No table is waiting for players. Start one with: join NAME\n"
   }

@@ -1,6 +1,8 @@
 // These tests run the real main on a simulated network and clock.
 import tasks
 import server/scenarios { checkpoint, close, send_sigterm, wait, write_bytes }
+import ./chords
+import ./helpers
 import ./wording
 
 fn with_server(scenario: fn()) {
@@ -58,10 +60,11 @@ test "compare shows the pairing, however the notes are typed" with scenarios {
 test "players at a table hear of each other, and not of other tables" with scenarios {
   with_server(() => {
     connect(["ann", "bob", "cy"])
+    bob_sits = "bob sits down. Table main: ann, bob.\nType start when everyone is here.\n"
     expect send("ann", "join Ann\n") == "ann sits down. Table main: ann.\n"
-    expect send("bob", "join bob\n") == "bob sits down. Table main: ann, bob.\n"
+    expect send("bob", "join bob\n") == bob_sits
     expect send("cy", "join ann attic\n") == "ann sits down. Table attic: ann.\n"
-    expect receive("ann") == "bob sits down. Table main: ann, bob.\n"
+    expect receive("ann") == bob_sits
     expect send("cy", "tables\n") == "Table attic: ann.\nTable main: ann, bob.\n"
 
     close("bob")
@@ -94,6 +97,91 @@ test "of those who join at once, one gets a name, and six get seats" with scenar
     many = simulate(only: [], () => tasks.map_index(7, i => send("p{i}", "join p{i}\n")))
     expect many.count(reply => reply.contains("sits down")) == 6
     expect many.count(reply => reply.contains("That table is full")) == 1
+  })
+}
+
+// Seats the players at the main table, with nothing left for them to read.
+fn seat(names: [Str]) {
+  for name in names {
+    expect send(name, "join {name}\n").contains("{name} sits down")
+  }
+
+  for name in names { _ = receive(name) }
+}
+
+// Reads the table's chord and the hand from a player's view, and answers as a player would.
+fn choose_move(view: Str) -> Text {
+  (top, hand) = (view.cut_text("  table ").1 else panic("no table")).cut_text("hand")
+  notes = (hand else panic("no hand")).words().filter_map(word => chords.parse_note(word))
+  choice = helpers.rising_chord(helpers.chord(top.replace(".", "")), notes) else return "pass\n"
+  "{choice}\n"
+}
+
+test "a game is played to its end, from only what the players are shown" with scenarios {
+  with_server(() => {
+    names: List<Str> = ["ann", "bob", "cy"]
+    seat(names)
+    var seen = send("bob", "start\n")
+    for move in 0..300 {
+      if seen.contains("wins!") { break }
+      name = names[move % 3]
+      _ = receive(name)
+      view = send(name, "look\n")
+      if view.contains("Your turn") { seen = send(name, choose_move(view)) }
+    }
+
+    expect seen.contains("That was the last card.")
+    _ = receive("ann")
+    expect send("ann", "start\n").contains("bob to rise from C E G.")
+  })
+}
+
+test "each command is refused at the wrong time" with scenarios {
+  with_server(() => {
+    for line in ["start", "play C E G", "pass", "look"] {
+      expect send("ann", "{line}\n").ends_with("You aren't at a table. Type: join NAME\n")
+    }
+
+    seat(["ann"])
+    expect send("ann", "start\n").starts_with("A game needs at least 2 players")
+    expect send("ann", "C E G\n").starts_with("The game hasn't started")
+    expect send("ann", "pass\n").starts_with("The game hasn't started")
+    expect send("ann", "look\n") == "Table main: ann.\n"
+
+    seat(["bob"])
+    _ = send("bob", "start\n")
+    expect send("bob", "start\n") == "That table is in the middle of a game.\n"
+    expect send("bob", "play C E G\n") == "It isn't your turn.\n"
+    expect send("bob", "compare C E G to C F A\n").starts_with("Not during a game")
+    expect send("cy", "join cy\n").ends_with("That table is in the middle of a game.\n")
+    expect send("cy", "tables\n").starts_with("No table is waiting")
+    expect send("cy", "join cy attic\n").starts_with("cy sits down")
+  })
+}
+
+test "when players act at once, there's one deal, and a turn is taken once" with scenarios {
+  with_server(() => {
+    names: List<Str> = ["ann", "bob", "cy"]
+    seat(names)
+    starts = simulate(only: [], () => tasks.map(names, name => send(name, "start\n")))
+    expect starts.all(reply => reply.count("Everyone is dealt") == 1)
+
+    lines: List<Str> = ["pass\npass\n", "look\n", "pass\n"]
+    _ = simulate(only: [], () => tasks.map_index(3, i => send(names[i], lines[i])))
+    expect send("bob", "look\n").contains("Cards: ann 15, bob 14, cy 14\n")
+  })
+}
+
+test "a game outlives a lost connection, and the last player left wins" with scenarios {
+  with_server(() => {
+    seat(["ann", "bob", "cy"])
+    _ = send("bob", "start\n")
+    close("ann")
+    news = receive("bob")
+    expect news.starts_with("ann leaves the table.\n\nYour turn.")
+    expect news.contains("Stock 89  Cards: bob 14, cy 14\n")
+    _ = send("cy", "quit\n")
+    expect receive("bob").contains("Everyone else has left. bob wins!")
   })
 }
 
