@@ -13,6 +13,7 @@ pub type Command =
   | play(Chord)
   | pass
   | look
+  | timeout
   | leave
   | quit
 
@@ -48,6 +49,7 @@ pub fn parse(line: Str) -> Command fails BadCommand {
     ("play", notes) => :play(parse_chord(notes))
     ("pass", []) => :pass
     ("look", []) => :look
+    ("timeout", []) => :timeout
     ("leave", []) => :leave
     ("quit", []) => :quit
     else => {

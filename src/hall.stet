@@ -73,6 +73,12 @@ pub fn Hall.run(edit self, edit tx: Tx, client: ClientId, command: Command) {
     :play(chord) => @act(edit tx, client, (edit room) => room.play(client, chord))
     :pass => @act(edit tx, client, (edit room) => room.pass(client))
     :look => @tell(edit tx, client, @rooms.at(@room_of(client)).look(client))
+    :timeout => {
+      room_name = @room_of(client)
+      (slow, messages) = @rooms.at(room_name).call_time(client)
+      @deliver(edit tx, messages)
+      @unseat(edit tx, slow, room_name)
+    }
     :leave => @unseat(edit tx, client, @room_of(client))
     :quit => {
       @tell(edit tx, client, "Goodbye.\n")

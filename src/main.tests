@@ -138,7 +138,7 @@ test "a game is played to its end, from only what the players are shown" with sc
 
 test "each command is refused at the wrong time" with scenarios {
   with_server(() => {
-    for line in ["start", "play C E G", "pass", "look"] {
+    for line in ["start", "play C E G", "pass", "look", "timeout"] {
       expect send("ann", "{line}\n").ends_with("You aren't at a table. Type: join NAME\n")
     }
 
@@ -182,6 +182,31 @@ test "a game outlives a lost connection, and the last player left wins" with sce
     expect news.contains("Stock 89  Cards: bob 14, cy 14\n")
     _ = send("cy", "quit\n")
     expect receive("bob").contains("Everyone else has left. bob wins!")
+  })
+}
+
+test "a player who holds the turn for three minutes can be unseated, once" with scenarios {
+  with_server(() => {
+    seat(["ann", "bob", "cy", "di", "ed"])
+    wait(10m)
+    _ = send("bob", "start\n")
+    expect send("bob", "timeout\n") == "This turn has 180 seconds to go.\n"
+
+    // A move starts the clock again, but looking doesn't, and nor does someone else's leaving.
+    wait(10m)
+    _ = send("ann", "pass\n")
+    wait(170s)
+    _ = send("bob", "look\n")
+    _ = send("ed", "leave\n")
+    expect send("cy", "timeout\n").ends_with("This turn has 10 seconds to go.\n")
+
+    wait(10s)
+    callers: List<Str> = ["ann", "di"]
+    replies = simulate(only: [], () => tasks.map(callers, name => send(name, "timeout\n")))
+    expect replies.count(reply => reply.contains("This turn has 180 seconds to go.")) == 1
+    expect receive("bob").ends_with("calls time on bob.\nbob leaves the table.\n")
+    expect send("bob", "look\n").starts_with("You aren't at a table")
+    expect receive("cy").contains("Cards: ann 15, cy 14, di 14\n")
   })
 }
 

@@ -3,13 +3,20 @@ import ./chords { Chord, Note }
 import ./game { Game, max_players, min_players }
 import ./wording
 
+const thinking_time = 3m
+
 pub type ClientId = Int
 
 pub data Member { client: ClientId, name: Text }
 pub data Message { to: ClientId, text: Text }
 
 // While there's a game, it isn't over, and its seats are the members', in the same order.
-pub type Room { name: Text, pub readonly members: List<Member> = [], running: Game? = none }
+pub type Room {
+  name: Text,
+  pub readonly members: List<Member> = [],
+  running: Game? = none,
+  turn_began: MonotonicTime,
+}
 
 pub type Refusal =
   | not_seated
@@ -20,6 +27,7 @@ pub type Refusal =
   | in_play
   | not_started
   | no_peeking
+  | too_soon(seconds_left: Int)
 
 pub Refusal is Shown {
   fn text(self) -> Text {
@@ -32,11 +40,12 @@ pub Refusal is Shown {
       :in_play => "That table is in the middle of a game."
       :not_started => "The game hasn't started. Type start when everyone is here."
       :no_peeking => "Not during a game. Trust your ear!"
+      :too_soon(seconds) => "This turn has {seconds.with_noun("second", "seconds")} to go."
     }
   }
 }
 
-pub fn Room.new(name: Str) -> Room { Room { name } }
+pub fn Room.new(name: Str) -> Room { Room { name, turn_began: Clock.monotonic() } }
 
 pub fn Room.is_playing(self) -> Bool { @running is not none }
 
@@ -58,6 +67,7 @@ pub fn Room.leave(edit self, client: ClientId) -> List<Message> {
   messages = @announce("{@members[at].name} leaves the table.\n")
   @members.remove(at)
   edit running = @running else return messages
+  if at == running.turn { @turn_began = Clock.monotonic() }
   running.leave(at)
   messages + @next_turn()
 }
@@ -67,6 +77,7 @@ pub fn Room.start(edit self, take deck: List<Note>) -> List<Message> {
   if @members.size < min_players { fail Refusal.too_few }
   dealt = Game.deal(@members.map(member => member.name), deck)
   @running = dealt
+  @turn_began = Clock.monotonic()
   opening = "Everyone is dealt {game.hand_size} cards.\n"
   List.filled_by(@members.size, at => Message {
     to: @members[at].client,
@@ -92,6 +103,16 @@ pub fn Room.pass(edit self, client: ClientId) -> List<Message> {
   @finish_move(client, "{name} passes, and draws a card.\n", drawn)
 }
 
+// Returns the player who has kept the table waiting, and the news that they're to lose their seat.
+// No clock runs out by itself, so a patient table can take as long as it likes.
+pub fn Room.call_time(self, caller: ClientId) -> (ClientId, List<Message>) {
+  running = @running else fail Refusal.not_started
+  left = thinking_time - (Clock.monotonic() - @turn_began)
+  if left.ms() > 0 { fail Refusal.too_soon(left.ms().ceil_div(1000)) }
+  slow = @members[running.turn]
+  (slow.client, @announce("{@members[@seat_of(caller)].name} calls time on {slow.name}.\n"))
+}
+
 pub fn Room.look(self, client: ClientId) -> Text {
   running = @running else return @summary()
   wording.view(running, @seat_of(client))
@@ -99,6 +120,7 @@ pub fn Room.look(self, client: ClientId) -> Text {
 
 // Everyone hears the news, but only the mover sees which cards were drawn.
 fn Room.finish_move(edit self, mover: ClientId, news: Str, drawn: [Note]) -> List<Message> {
+  @turn_began = Clock.monotonic()
   var messages = @announce(news)
   if not drawn.is_empty() {
     messages.push(Message { to: mover, text: "You drew {chords.spell(drawn)}.\n" })

@@ -28,6 +28,7 @@ pub const help: Text = """
     play C F A              play a chord, or just type its notes
     pass                    draw a card instead
     look                    show the table and your hand
+    timeout                 unseat a player who has held the turn for 3 minutes
     compare C E G to C F A  practice on any two chords, between games
     leave, quit             leave the table, or the server
 
