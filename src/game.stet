@@ -18,6 +18,34 @@ pub type Game {
   pub readonly stock: List<Note>,                   // drawn from the end
   pub readonly climb: Int where 0 <= it < lap = 0,  // the steps risen so far in this lap
 } where turn < seats.size
+  // No card is ever lost or made up.
+  claim every method {
+    every note: Note { @copies_of(note) == (old self).copies_of(note) }
+  }
+
+spec fn Game.copies_of(self, note: Note) -> Int {
+  @stock.count_of(note) + @top.notes.count_of(note) + @seats.sum(seat => seat.hand.count_of(note))
+}
+
+spec fn Game.may_move(self, player: Str) -> Bool {
+  player == @seats[@turn].name
+    and @seats.size >= 2
+    and @stock.size > 0
+    and every seat in @seats { seat.hand.size > 0 }
+}
+
+// Only the hand at `at` differs from `was`. It has lost the cards in `shed`, and gained `drawn`.
+spec fn Game.trades(self, was: Game, at: Int, shed: [Note], drawn: [Note]) -> Bool {
+  0 <= at < @seats.size
+    and @seats.size == was.seats.size
+    and @seats[at].name == was.seats[at].name
+    and (every other in 0..@seats.size { other == at or @seats[other] == was.seats[other] })
+    and @seats[at].hand.size == was.seats[at].hand.size - shed.size + drawn.size
+    and every note: Note {
+      @seats[at].hand.count_of(note)
+        == was.seats[at].hand.count_of(note) - shed.count_of(note) + drawn.count_of(note)
+    }
+}
 
 // The full pack, less the opening chord.
 pub fn shuffled_deck() -> List<Note> {
@@ -72,6 +100,33 @@ pub data Outcome { hearing: Hearing, drawn: List<Note>, completes_lap: Bool }
 // A chord that rises is laid on the table. Any other stays in the hand, and costs its player cards.
 // Completing a lap earns another turn.
 pub fn Game.play(edit self, player: Str, chord: Chord) -> Outcome fails Refusal {
+  claim succeeds
+    == ((old self).may_move(player)
+      and every note in chord.notes { (old @seats[@turn].hand).has(note) })
+  claim if fails { self == old self }
+  claim if succeeds { ear.has_extremes(result.hearing, old @top, chord) }
+  claim if succeeds and ear.rises(old @top, chord) {
+    @top == chord
+      and @trades(old self, old @turn, chord.notes, result.drawn)
+      and result.completes_lap == (old @climb + ear.upward_movement(result.hearing.lowest) >= 12)
+      and @climb == (old @climb + ear.upward_movement(result.hearing.lowest)) % 12
+  }
+
+  claim if succeeds and not ear.rises(old @top, chord) {
+    @top == old @top
+      and @trades(old self, old @turn, [], result.drawn)
+      and not result.completes_lap
+      and @climb == old @climb
+  }
+
+  claim if succeeds {
+    @turn == if result.completes_lap { old @turn } else { (old @turn + 1) % @seats.size }
+  }
+
+  // Shedding never strands a player with too few cards for a chord, and a miss is never free.
+  claim if succeeds and ear.rises(old @top, chord) { not (1 <= @seats[old @turn].hand.size <= 2) }
+  claim if succeeds and not ear.rises(old @top, chord) { result.drawn.size > 0 }
+
   @check_turn(player)
   for note in chord.notes {
     if not @seats[@turn].hand.has(note) { fail Refusal.not_held(note) }
@@ -103,6 +158,15 @@ table cards_owed(verdict: ear.Verdict, held: Size) -> Size {
 
 // Ends the turn with no chord, and returns the card that this costs.
 pub fn Game.pass(edit self, player: Str) -> List<Note> fails Refusal {
+  claim succeeds == (old self).may_move(player)
+  claim if fails { self == old self }
+  claim if succeeds {
+    result.size == 1 and @trades(old self, old @turn, [], result)
+  }
+
+  claim if succeeds { @turn == (old @turn + 1) % @seats.size }
+  claim @top == old @top and @climb == old @climb
+
   @check_turn(player)
   drawn = @draw(1)
   @end_turn()
@@ -112,6 +176,8 @@ pub fn Game.pass(edit self, player: Str) -> List<Note> fails Refusal {
 // The player's cards go under the stock, and the others play on.
 pub fn Game.leave(edit self, at: Size) {
   require at < @seats.size, @seats.size >= min_players
+  claim @seats == (old @seats).without(at) and @top == old @top and @climb == old @climb
+  claim if at != old @turn { @seats[@turn] == old @seats[@turn] }
 
   @turn = if at < @turn { @turn - 1 } else if @turn == @seats.size - 1 { 0 } else { @turn }
   @stock = @seats.remove(at).hand + @stock
@@ -124,13 +190,25 @@ fn Game.check_turn(self, player: Str) fails Refusal {
 
 // The chord that's beaten goes under the stock.
 fn Game.lay(edit self, chord: Chord) {
-  edit hand = @seats[@turn].hand
-  for note in chord.notes {
-    hand.remove(hand.find(note) else panic("the player holds the chord"))
-  }
-
+  remove_cards(edit @seats[@turn].hand, chord.notes)
   @stock = @top.notes + @stock
   @top = chord
+}
+
+fn remove_cards(edit hand: List<Note>, cards: [Note]) {
+  claim hand.size == (old hand).size - cards.size
+  claim every note: Note {
+    hand.count_of(note) == (old hand).count_of(note) - cards.count_of(note)
+  }
+
+  for at, card in cards {
+    invariant hand.size == (old hand).size - at
+    invariant every note: Note {
+      hand.count_of(note) == (old hand).count_of(note) - cards[..at].count_of(note)
+    }
+
+    hand.remove(hand.find(card) else panic("the player holds the chord"))
+  }
 }
 
 // The stock may have fewer cards than are owed, and then the game ends as it's emptied.
