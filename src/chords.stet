@@ -40,7 +40,6 @@ pub fn Chord.of(notes: [Note]) -> Chord? {
 
   if not (3 <= notes.size <= 4) { return none }
   sorted = notes.sorted()
-  proof permutation_distinct(sorted, notes, note => note)
   for i in 1..sorted.size {
     if sorted[i - 1] == sorted[i] { return none }
   }

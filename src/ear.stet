@@ -131,11 +131,8 @@ fn combinations(choices: [List<Voice>]) -> List<Pairing> {
     if takes_one_of_each(pairing, choices) { found.has(pairing) }
   } by {
     spec start = pairing[..earlier.size]
-    prove takes_one_of_each(start, earlier)
     prove starts.has(start)
     prove last.has(pairing[earlier.size])
-    prove pairing == start + [pairing[earlier.size]]
-    prove last.map(voice => start + [voice]).has(pairing)
   }
 
   found

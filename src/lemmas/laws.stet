@@ -44,7 +44,7 @@ proof fn turning_keeps_the_extremes(
 
   back = if steps == 0 { 0 } else { 12 - steps }
   turning_back(before, steps, back, turned_before)
-  turning_back(after, steps, back, turned_after)
+  turning_back(after, steps, back, turned_after)  // Both chords turn back by the same amount.
 
   // Each hearing's pairings can be turned to fit the other's chords, so neither has a closer one.
   turning_keeps_a_pairing(plain.lowest, before, after, steps, turned_before, turned_after)
@@ -73,7 +73,6 @@ proof fn closest_to_a_step_up(lowest: [Voice], before: Chord, after: Chord) {
   // A closest pairing moves no further than this one, which is too little to be a lap below it.
   plain = before.notes.map(note => Voice { from: note, to: raised(note, 1), steps: 1 })
   prove is_pairing(plain, before, after)
-  prove total_movement(plain) == plain.size and upward_movement(plain) == plain.size
   prove total_movement(lowest) <= 4
   prove -4 <= upward_movement(lowest) <= 4
   net_follows_from_the_notes(plain, before, after)
@@ -149,6 +148,5 @@ proof fn same_notes_same_sum(notes: [Note], chord: Chord) {
     prove notes.has(c[0]) and notes.has(c[1]) and notes.has(c[2])
   } else {
     prove notes == [notes[0], notes[1], notes[2], notes[3]] and c == [c[0], c[1], c[2], c[3]]
-    prove notes.has(c[0]) and notes.has(c[1]) and notes.has(c[2]) and notes.has(c[3])
   }
 }

@@ -55,8 +55,6 @@ spec fn place(pairing: [Voice], before: Chord, after: Chord, i: Int) -> Int {
 proof fn reorder_three(p: [Voice], a: Int, b: Int, c: Int) {
   require p.size == 3, 0 <= a < 3, 0 <= b < 3, 0 <= c < 3, a != b, a != c, b != c
   claim moves_alike([p[a], p[b], p[c]], p)
-
-  prove p == [p[0], p[1], p[2]]
 }
 
 proof fn reorder_four(p: [Voice], a: Int, b: Int, c: Int, d: Int) {
