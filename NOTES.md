@@ -24,3 +24,20 @@ want changed.
 5. I shed cards only on my turn, by laying a rising chord that I hold, and the same goes for everyone.
 6. No card is ever lost or made up.
 7. Nobody else sees my hand, apart from the chords that I play.
+
+## Other rules
+- The pack has ten cards of each note. Beaten chords, and the hand of a player who leaves, go under
+  the stock.
+- If the stock runs out, the game ends, and all who have the fewest cards win.
+- Steps beyond a lap count toward the next. A fall or a hover doesn't move the climb.
+- A move that's out of turn, misspelled or not in the hand is refused, and costs nothing.
+- If the closest pairings differ in net movement, the lowest and the highest are both shown.
+- The first to sit down leads the first game, and the lead moves on one seat after each game.
+- Nobody can join a table during a game. A player who leaves or is disconnected can't come back into
+  that game, and if only one is left, they win.
+- The three minutes for `timeout` start again with each move, including before a lap's extra turn.
+- Names of players and tables are 1 to 16 ASCII letters or digits, and are shown in lower case. A
+  player's name only has to be unique at their table.
+- `tables` lists the first 20 by name, full ones included, and counts the rest.
+- A client is disconnected after an hour without typing, for a line of over 256 bytes, or when 32 KB
+  of messages are waiting for it.

@@ -1,3 +1,69 @@
 # Forever Upward
 
-A shedding card game with no highest play, served over TCP. SPEC.md has the brief.
+A shedding card game for two to six, with no highest play. Each chord must seem to rise from the
+last, around a circle of twelve notes. It's a TCP server, and any line-by-line client can play.
+
+    stet build
+    tmp/main --listen 127.0.0.1:9000
+
+Each player connects, as with `nc 127.0.0.1 9000`, and types `join NAME`. Then anyone types `start`.
+Games are kept in memory. There are no accounts, and nothing is encrypted.
+
+## How to play
+You're dealt 14 cards, and C E G is on the table. On your turn, type three or four different notes
+that you hold, in any order. The server pairs the old notes with yours by least total movement.
+
+    Your turn. Rise from C E G, or pass.
+      Lap [............] 0/12  Stock 89  Cards: ann 14, bob 14
+      table  C  .  .  .  E  .  .  G  .  .  .  .
+      hand   .  C# D  D# E  F  F# G  G# .  A# .
+                      D#    F  F#    G#
+                            F
+    C# E A#
+    ann plays C# E A#.
+    From C E G to C# E A#, the chord rose.
+      C>C# +1, E>E 0, G>A# +3  (moves 4, net +4)
+
+| The chord | If | Then you |
+|-|-|-|
+| rose | every closest pairing moves up overall | shed it, and it's the one to rise from |
+| fell | every closest pairing moves down overall | keep it, and draw two cards |
+| hovered | neither, as in a tie between directions | keep it, and draw one card |
+
+Each rise adds its net steps to a climb that everyone shares. Whoever brings that to 12 completes a
+lap, and plays again. If you're left with one or two cards, you draw back up to three. The first
+with no cards wins.
+
+| Command | What it does |
+|-|-|
+| `join NAME [TABLE]` | Seats you at a table, `main` unless you name another |
+| `tables` | Lists the tables that are waiting for players |
+| `start` | Deals a game |
+| `play C F A`, or `C F A` | Plays a chord. Flats, as in `Bb`, and the numbers 0 to 11 work too |
+| `pass` | Draws a card instead |
+| `look` | Shows the table and your hand |
+| `timeout` | Unseats a player who has held the turn for three minutes |
+| `compare C E G to C F A` | Shows how any two chords are heard, when you aren't in a game |
+| `help`, `leave`, `quit` | Gives the rules, leaves the table, or hangs up |
+
+## What's proved
+- A chord rises exactly when every closest pairing moves upward overall, and falls exactly when
+  every one moves downward. The pairings that are picked to be shown are closest ones.
+- The same notes in any order make the same chord.
+- Turning both chords equally around the circle leaves the verdict unchanged.
+- There's no highest play: every chord rises to the one a step above it.
+- A play is accepted exactly when the game is on, it's that player's turn, and they hold the cards.
+  They shed those cards only if the chord rose, and nobody else's hand changes.
+- A lap is completed, and the turn kept, exactly when a rise brings the climb to 12 or more.
+- After the deal, no card is lost or made up.
+
+The proofs cover calls that return. That any two chords do get a verdict is tested, for all 511,225
+pairs. These are only tested too: reading commands and wording replies, the shuffle and the deal, how
+many cards a miss costs, who wins, matching a connection to its seat, that hands stay secret,
+`timeout`, and slow or lost connections.
+
+## Where things are
+In src/, chords and ear judge chords, with longer proofs in lemmas/. game has the rules of play, room
+is one table, and hall is all that connections share. commands reads lines, wording writes them, and
+talk runs a connection. test/play.py plays 40 games at once against the built server. NOTES.md has
+the readings of the spec, and the smaller rules.
