@@ -34,6 +34,11 @@ spec fn Game.may_move(self, player: Str) -> Bool {
     and every seat in @seats { seat.hand.size > 0 }
 }
 
+// Nobody at the table holds fewer cards than this seat.
+spec fn Game.has_fewest(self, seat: Seat) -> Bool {
+  every other in @seats { seat.hand.size <= other.hand.size }
+}
+
 // Only the hand at `at` differs from `was`. It has lost the cards in `shed`, and gained `drawn`.
 spec fn Game.trades(self, was: Game, at: Int, shed: [Note], drawn: [Note]) -> Bool {
   0 <= at < @seats.size
@@ -72,11 +77,26 @@ pub fn Game.deal(names: [Text], take deck: List<Note>) -> Game {
 pub fn Game.mover(self) -> Text { @seats[@turn].name }
 
 pub fn Game.is_over(self) -> Bool {
+  claim result == not @may_move(@seats[@turn].name)
+
   @seats.size < min_players or @stock.is_empty() or @seats.any(seat => seat.hand.is_empty())
 }
 
 // Once the game is over, these are the players who have won. They have the fewest cards.
 pub fn Game.winners(self) -> List<Text> {
+  claim every seat in @seats {
+    if @has_fewest(seat) { result.has(seat.name) }
+  }
+
+  claim every name in result {
+    any seat in @seats { seat.name == name and @has_fewest(seat) }
+  }
+
+  // No game ends without a winner.
+  claim result.size > 0 by {
+    if @seats.min_by(seat => seat.hand.size) is some(leader) { prove @has_fewest(leader) }
+  }
+
   @seats
     .filter(seat => @seats.all(other => seat.hand.size <= other.hand.size))
     .map(seat => seat.name)
@@ -123,6 +143,25 @@ pub fn Game.play(edit self, player: Str, chord: Chord) -> Outcome fails Refusal 
     @turn == if result.completes_lap { old @turn } else { (old @turn + 1) % @seats.size }
   }
 
+  // A fall costs two cards and a hover one, from the top of the stock, as far as that goes.
+  claim if succeeds and not ear.rises(old @top, chord) {
+    result.drawn.size == min(if ear.falls(old @top, chord) { 2 } else { 1 }, (old @stock).size)
+      and @stock + result.drawn == old @stock
+  }
+
+  // After a rise, only a player with one or two cards left draws, and only back up to three. The
+  // beaten chord goes under the stock.
+  spec left = (old @seats[@turn].hand).size - chord.notes.size
+  claim if succeeds and ear.rises(old @top, chord) {
+    result.drawn.size == (if left == 1 or left == 2 { 3 - left } else { 0 })
+      and @stock + result.drawn == (old @top).notes + old @stock
+  }
+
+  // Whoever sheds their last cards wins there and then, and wins alone.
+  claim if succeeds and ear.rises(old @top, chord) and left == 0 {
+    @is_over() and @winners().has(player) and every name in @winners() { name == player }
+  }
+
   // Shedding never strands a player with too few cards for a chord, and a miss is never free.
   claim if succeeds and ear.rises(old @top, chord) { not (1 <= @seats[old @turn].hand.size <= 2) }
   claim if succeeds and not ear.rises(old @top, chord) { result.drawn.size > 0 }
@@ -161,7 +200,7 @@ pub fn Game.pass(edit self, player: Str) -> List<Note> fails Refusal {
   claim succeeds == (old self).may_move(player)
   claim if fails { self == old self }
   claim if succeeds {
-    result.size == 1 and @trades(old self, old @turn, [], result)
+    result.size == 1 and @trades(old self, old @turn, [], result) and @stock + result == old @stock
   }
 
   claim if succeeds { @turn == (old @turn + 1) % @seats.size }
@@ -178,6 +217,8 @@ pub fn Game.leave(edit self, at: Size) {
   require at < @seats.size, @seats.size >= min_players
   claim @seats == (old @seats).without(at) and @top == old @top and @climb == old @climb
   claim if at != old @turn { @seats[@turn] == old @seats[@turn] }
+  claim if at == old @turn { @seats[@turn] == (old @seats)[(at + 1) % (old @seats).size] }
+  claim @stock == old @seats[at].hand + old @stock
 
   @turn = if at < @turn { @turn - 1 } else if @turn == @seats.size - 1 { 0 } else { @turn }
   @stock = @seats.remove(at).hand + @stock
