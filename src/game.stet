@@ -52,19 +52,46 @@ spec fn Game.trades(self, was: Game, at: Int, shed: [Note], drawn: [Note]) -> Bo
     }
 }
 
+// With the opening chord, C E G, this deck has ten cards of each note.
+pub spec fn is_full_deck(deck: [Note]) -> Bool {
+  every note: Note {
+    deck.count_of(note) == if note is 0 | 4 | 7 { 9 } else { 10 }
+  }
+}
+
 // The full pack, less the opening chord.
 pub fn shuffled_deck() -> List<Note> {
+  claim is_full_deck(result)
+
   var deck = List<Note>()
   for note in 0..circle {
+    invariant every other: Note {
+      deck.count_of(other) == if other >= note { 0 } else if other is 0 | 4 | 7 { 9 } else { 10 }
+    }
+
     deck.grow_by(if opening.has(note) { copies - 1 } else { copies }, note)
   }
 
-  for at in 0..deck.size { deck.swap(at, Random.below(at + 1)) }
+  shuffle(edit deck)
   deck
+}
+
+fn shuffle(edit cards: List<Note>) {
+  claim every note: Note { cards.count_of(note) == (old cards).count_of(note) }
+
+  for at in 0..cards.size { cards.swap(at, Random.below(at + 1)) }
 }
 
 pub fn Game.deal(names: [Text], take deck: List<Note>) -> Game {
   require min_players <= names.size <= max_players, deck.size > names.size * hand_size
+  claim if is_full_deck(old deck) {
+    every note: Note { result.copies_of(note) == 10 }
+  }
+
+  claim result.seats.size == names.size
+  claim every at, seat in result.seats { seat.name == names[at] and seat.hand.size == 14 }
+  claim result.top.notes == [0, 4, 7] and result.climb == 0
+  claim result.turn == 0 and result.may_move(names[0])
 
   var seats = List<Seat>()
   for name in names {

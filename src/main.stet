@@ -6,8 +6,12 @@ import cli
 import net
 import tasks
 import server/listener
+import ./game
 import ./hall { Shared }
 import ./talk
+
+// Every game is dealt from a full deck.
+claim before game.Game.deal(_, deck) { game.is_full_deck(deck) }
 
 data Options is cli.Cli {
   listen: net.Address,  // where players connect
