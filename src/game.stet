@@ -1,4 +1,5 @@
 // The rules of one game, from the deal to the win. It's all decided by the deck and the moves.
+import random
 import ./chords { Chord, Note, circle }
 import ./ear { Hearing }
 
@@ -60,8 +61,8 @@ pub spec fn is_full_deck(deck: [Note]) -> Bool {
 }
 
 // The full pack, less the opening chord.
-pub fn shuffled_deck() -> List<Note> {
-  claim is_full_deck(result)
+fn sorted_deck() -> List<Note> {
+  claim is_full_deck(result) and result.size == 117
 
   var deck = List<Note>()
   for note in 0..circle {
@@ -72,14 +73,29 @@ pub fn shuffled_deck() -> List<Note> {
     deck.grow_by(if opening.has(note) { copies - 1 } else { copies }, note)
   }
 
-  shuffle(edit deck)
   deck
 }
 
-fn shuffle(edit cards: List<Note>) {
-  claim every note: Note { cards.count_of(note) == (old cards).count_of(note) }
+pub fn shuffled_deck() -> List<Note> {
+  claim is_full_deck(result)
 
-  for at in 0..cards.size { cards.swap(at, Random.below(at + 1)) }
+  // It's a Fisher-Yates shuffle. There are 117! equally likely ways to pick, and each puts the
+  // cards in another order (random.different_swaps_give_different_orders), so none is favored.
+  claim Random.below.calls.size == 116
+  claim every i, call in Random.below.calls { call.args.n == i + 2 }
+  claim result
+    == random.apply_swaps(sorted_deck(), Random.below.calls.map(call => call.result else 0))
+
+  var deck = sorted_deck()
+  picks = List.filled_by(deck.size - 1, i => Random.below(i + 2))
+  prove picks == Random.below.calls.map(call => call.result else 0)
+  for at in reverse 1..deck.size {
+    invariant random.apply_swaps(deck, picks[..at - 1]) == random.apply_swaps(sorted_deck(), picks)
+
+    deck.swap(at, picks[at - 1])
+  }
+
+  deck
 }
 
 pub fn Game.deal(names: [Text], take deck: List<Note>) -> Game {

@@ -1,3 +1,4 @@
+import clock { FakeRandom }
 import ./helpers { chord, notes_of }
 
 // A game with C E G on the table. The players are named a, b, c and so on, and it's a's turn.
@@ -20,6 +21,26 @@ test "a deal shares out a full pack" {
   expect game.all_cards().map(note => Int(note)) == List.filled_by(120, i => i / 10)
   expect not game.is_over()
   expect shuffled_deck() != shuffled_deck()
+}
+
+test "a note is as likely to be at one place in the deck as at any other"
+    with Random = FakeRandom {} {
+  shuffles = 6000
+  var seen = List.filled(117, List.filled(12, 0))
+  for _ in 0..shuffles {
+    for place, note in shuffled_deck() { seen[place][note] += 1 }
+  }
+
+  var chi_squared = 0.0
+  for counts in seen {
+    for note, count in counts {
+      expected = F64(shuffles) * (if note is 0 | 4 | 7 { 9.0 } else { 10.0 }) / 117.0
+      chi_squared += (F64(count) - expected).powi(2) / expected
+    }
+  }
+
+  // A fair shuffle scores 1,287, give or take 51.
+  expect 1000.0 < chi_squared < 1550.0
 }
 
 test "a rising chord is shed, and the beaten one goes under the stock" {
