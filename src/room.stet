@@ -10,12 +10,47 @@ pub type ClientId = Int
 pub data Member { client: ClientId, name: Text }
 pub data Message { to: ClientId, text: Text }
 
-// While there's a game, it isn't over, and its seats are the members', in the same order.
 pub type Room {
   name: Text,
   pub readonly members: List<Member> = [],
   running: Game? = none,
   turn_began: MonotonicTime,
+}
+  // Nobody has two seats, and no two players have the same name.
+  claim @members.size <= 6 and are_distinct(@members)
+  claim if @running is some(running) { not running.is_over() and are_seated(@members, running) }
+
+spec fn are_distinct(members: [Member]) -> Bool {
+  every i in 0..members.size {
+    every j in 0..i {
+      members[i].client != members[j].client and members[i].name != members[j].name
+    }
+  }
+}
+
+// The game's seats are the members', in the same order.
+spec fn are_seated(members: [Member], running: Game) -> Bool {
+  running.seats.size == members.size
+    and every at in 0..members.size { running.seats[at].name == members[at].name }
+}
+
+spec fn Room.is_turn_of(self, client: ClientId) -> Bool {
+  @running is some(running) and @members[running.turn].client == client
+}
+
+// If the game has gone on from `was`, everyone but this client holds the cards that they did.
+spec fn Room.keeps_other_hands(self, was: Room, client: ClientId) -> Bool {
+  if @running is some(after) {
+    was.running is some(before) and every at, member in @members {
+      every then, same in was.members {
+        if same.client == member.client and member.client != client {
+          after.seats[at].hand == before.seats[then].hand
+        }
+      }
+    }
+  } else {
+    true
+  }
 }
 
 pub type Refusal =
@@ -54,6 +89,17 @@ pub fn Room.summary(self) -> Text {
 }
 
 pub fn Room.join(edit self, client: ClientId, name: Str) -> List<Message> {
+  require @members.all(member => member.client != client)
+  claim succeeds
+    == (old @running is none
+      and (old @members).size < 6
+      and every member in old @members { member.name != name })
+  claim if succeeds {
+    @members == old @members + [Member { client, name }]
+  } else {
+    self == old self
+  }
+
   if @is_playing() { fail Refusal.in_play }
   if @members.size >= max_players { fail Refusal.full }
   if @members.any(member => member.name == name) { fail Refusal.name_taken }
@@ -63,16 +109,26 @@ pub fn Room.join(edit self, client: ClientId, name: Str) -> List<Message> {
 }
 
 pub fn Room.leave(edit self, client: ClientId) -> List<Message> {
+  // It's this client who loses a seat, and nobody else loses a seat or a card.
+  claim @members.size == (old @members).size - 1
+  claim every member in old @members { @members.has(member) == (member.client != client) }
+  claim @keeps_other_hands(old self, client)
+  claim @is_playing() == ((old self).is_playing() and @members.size >= 2)
+
   at = @seat_of(client)
   messages = @announce("{@members[at].name} leaves the table.\n")
+  interrupted = @running.take()
   @members.remove(at)
-  edit running = @running else return messages
+  var running = interrupted else return messages
   if at == running.turn { @turn_began = Clock.monotonic() }
   running.leave(at)
-  messages + @next_turn()
+  messages + @next_turn(running)
 }
 
 pub fn Room.start(edit self, take deck: List<Note>) -> List<Message> {
+  claim succeeds == (old @running is none and (old @members).size >= 2)
+  claim if succeeds { @is_playing() and @members == old @members } else { self == old self }
+
   if @is_playing() { fail Refusal.in_play }
   if @members.size < min_players { fail Refusal.too_few }
   dealt = Game.deal(@members.map(member => member.name), deck)
@@ -86,26 +142,38 @@ pub fn Room.start(edit self, take deck: List<Note>) -> List<Message> {
 }
 
 pub fn Room.play(edit self, client: ClientId, chord: Chord) -> List<Message> {
+  // Only the connection whose turn it is can play, and only from its own hand.
+  claim succeeds
+    == ((old self).is_turn_of(client)
+      and old @running is some(was)
+      and every note in chord.notes { was.seats[was.turn].hand.has(note) })
+  claim if succeeds { @keeps_other_hands(old self, client) } else { self == old self }
+
   name = @members[@seat_of(client)].name
-  edit running = @running else fail Refusal.not_started
+  var running = @running else fail Refusal.not_started
   before = running.top
   outcome = running.play(name, chord)
   news = "{name} plays {chord}.\n"
     + wording.comparison(before, chord, outcome.hearing)
     + wording.consequence(name, outcome.hearing, outcome.drawn.size, outcome.completes_lap)
-  @finish_move(client, news, outcome.drawn)
+  @finish_move(running, client, news, outcome.drawn)
 }
 
 pub fn Room.pass(edit self, client: ClientId) -> List<Message> {
+  claim succeeds == (old self).is_turn_of(client)
+  claim if succeeds { @keeps_other_hands(old self, client) } else { self == old self }
+
   name = @members[@seat_of(client)].name
-  edit running = @running else fail Refusal.not_started
+  var running = @running else fail Refusal.not_started
   drawn = running.pass(name)
-  @finish_move(client, "{name} passes, and draws a card.\n", drawn)
+  @finish_move(running, client, "{name} passes, and draws a card.\n", drawn)
 }
 
 // Returns the player who has kept the table waiting, and the news that they're to lose their seat.
 // No clock runs out by itself, so a patient table can take as long as it likes.
 pub fn Room.call_time(self, caller: ClientId) -> (ClientId, List<Message>) {
+  claim if succeeds { @is_turn_of(result.0) }
+
   running = @running else fail Refusal.not_started
   left = thinking_time - (Clock.monotonic() - @turn_began)
   if left.ms() > 0 { fail Refusal.too_soon(left.ms().ceil_div(1000)) }
@@ -114,30 +182,46 @@ pub fn Room.call_time(self, caller: ClientId) -> (ClientId, List<Message>) {
 }
 
 pub fn Room.look(self, client: ClientId) -> Text {
+  claim if @running is some(running) {
+    any at, member in @members {
+      member.client == client and result == wording.view(running, at)
+    }
+  }
+
   running = @running else return @summary()
   wording.view(running, @seat_of(client))
 }
 
 // Everyone hears the news, but only the mover sees which cards were drawn.
-fn Room.finish_move(edit self, mover: ClientId, news: Str, drawn: [Note]) -> List<Message> {
+fn Room.finish_move(
+  edit self,
+  take running: Game,
+  mover: ClientId,
+  news: Str,
+  drawn: [Note],
+) -> List<Message> {
+  proved require are_seated(@members, running)
+
   @turn_began = Clock.monotonic()
   var messages = @announce(news)
   if not drawn.is_empty() {
     messages.push(Message { to: mover, text: "You drew {chords.spell(drawn)}.\n" })
   }
 
-  messages + @next_turn()
+  messages + @next_turn(running)
 }
 
-// Says whose turn it is, or else ends the game.
-fn Room.next_turn(edit self) -> List<Message> {
-  running = @running else panic("a game is running")
+// Takes the game as it now stands, and says whose turn it is, or else ends it.
+fn Room.next_turn(edit self, take running: Game) -> List<Message> {
+  proved require are_seated(@members, running)
+
   if running.is_over() {
     @running = none
     @members.push(@members.remove(0))  // Someone else leads the next game.
     return @announce(wording.ending(running))
   }
 
+  @running = running
   List.filled_by(@members.size, at => {
     text = if at == running.turn { wording.view(running, at) } else { wording.status(running) }
     Message { to: @members[at].client, text }
