@@ -61,6 +61,7 @@ pub fn Hall.tell(edit self, edit tx: Tx, client: ClientId, text: Str) {
 }
 
 pub fn Hall.run(edit self, edit tx: Tx, client: ClientId, command: Command) {
+  now = Clock.monotonic()
   match command {
     :help => @tell(edit tx, client, wording.help)
     :tables => @tell(edit tx, client, @listing())
@@ -69,13 +70,13 @@ pub fn Hall.run(edit self, edit tx: Tx, client: ClientId, command: Command) {
       @tell(edit tx, client, wording.comparison(before, after, ear.hear(before, after)))
     }
     :join(name, room_name) => @seat(edit tx, client, name, room_name)
-    :start => @act(edit tx, client, (edit room) => room.start(game.shuffled_deck()))
-    :play(chord) => @act(edit tx, client, (edit room) => room.play(client, chord))
-    :pass => @act(edit tx, client, (edit room) => room.pass(client))
+    :start => @act(edit tx, client, (edit room) => room.start(game.shuffled_deck(), now))
+    :play(chord) => @act(edit tx, client, (edit room) => room.play(client, chord, now))
+    :pass => @act(edit tx, client, (edit room) => room.pass(client, now))
     :look => @tell(edit tx, client, @rooms.at(@room_of(client)).look(client))
     :timeout => {
       room_name = @room_of(client)
-      (slow, messages) = @rooms.at(room_name).call_time(client)
+      (slow, messages) = @rooms.at(room_name).call_time(client, now)
       @deliver(edit tx, messages)
       @unseat(edit tx, slow, room_name)
     }
@@ -116,7 +117,7 @@ fn Hall.seat(edit self, edit tx: Tx, client: ClientId, name: Str, room_name: Str
 
 fn Hall.unseat(edit self, edit tx: Tx, client: ClientId, room_name: Text) {
   @clients.at_to_edit(client).room = none
-  messages = @rooms.at_to_edit(room_name).leave(client)
+  messages = @rooms.at_to_edit(room_name).leave(client, Clock.monotonic())
   if @rooms.at(room_name).members.is_empty() { @rooms.remove(room_name) }
   @deliver(edit tx, messages)
 }

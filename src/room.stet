@@ -14,7 +14,7 @@ pub type Room {
   name: Text,
   pub readonly members: List<Member> = [],
   running: Game? = none,
-  turn_began: MonotonicTime,
+  turn_began: MonotonicTime = MonotonicTime.distant_past(),
 }
   // Nobody has two seats, and no two players have the same name.
   claim @members.size <= 6 and are_distinct(@members)
@@ -80,7 +80,7 @@ pub Refusal is Shown {
   }
 }
 
-pub fn Room.new(name: Str) -> Room { Room { name, turn_began: Clock.monotonic() } }
+pub fn Room.new(name: Str) -> Room { Room { name } }
 
 pub fn Room.is_playing(self) -> Bool { @running is not none }
 
@@ -108,32 +108,36 @@ pub fn Room.join(edit self, client: ClientId, name: Str) -> List<Message> {
   @announce("{name} sits down. {@summary()}{hint}")
 }
 
-pub fn Room.leave(edit self, client: ClientId) -> List<Message> {
+pub fn Room.leave(edit self, client: ClientId, now: MonotonicTime) -> List<Message> {
   // It's this client who loses a seat, and nobody else loses a seat or a card.
   claim @members.size == (old @members).size - 1
   claim every member in old @members { @members.has(member) == (member.client != client) }
   claim @keeps_other_hands(old self, client)
   claim @is_playing() == ((old self).is_playing() and @members.size >= 2)
 
+  // If the turn was theirs, the next player gets the full time. Otherwise the clock runs on.
+  claim @turn_began == if (old self).is_turn_of(client) { now } else { old @turn_began }
+
   at = @seat_of(client)
   messages = @announce("{@members[at].name} leaves the table.\n")
   interrupted = @running.take()
   @members.remove(at)
   var running = interrupted else return messages
-  if at == running.turn { @turn_began = Clock.monotonic() }
+  if at == running.turn { @turn_began = now }
   running.leave(at)
   messages + @next_turn(running)
 }
 
-pub fn Room.start(edit self, take deck: List<Note>) -> List<Message> {
+pub fn Room.start(edit self, take deck: List<Note>, now: MonotonicTime) -> List<Message> {
   claim succeeds == (old @running is none and (old @members).size >= 2)
   claim if succeeds { @is_playing() and @members == old @members } else { self == old self }
+  claim if succeeds { @turn_began == now }
 
   if @is_playing() { fail Refusal.in_play }
   if @members.size < min_players { fail Refusal.too_few }
   dealt = Game.deal(@members.map(member => member.name), deck)
   @running = dealt
-  @turn_began = Clock.monotonic()
+  @turn_began = now
   opening = "Everyone is dealt {game.hand_size} cards.\n"
   List.filled_by(@members.size, at => Message {
     to: @members[at].client,
@@ -141,13 +145,14 @@ pub fn Room.start(edit self, take deck: List<Note>) -> List<Message> {
   })
 }
 
-pub fn Room.play(edit self, client: ClientId, chord: Chord) -> List<Message> {
+pub fn Room.play(edit self, client: ClientId, chord: Chord, now: MonotonicTime) -> List<Message> {
   // Only the connection whose turn it is can play, and only from its own hand.
   claim succeeds
     == ((old self).is_turn_of(client)
       and old @running is some(was)
       and every note in chord.notes { was.seats[was.turn].hand.has(note) })
   claim if succeeds { @keeps_other_hands(old self, client) } else { self == old self }
+  claim if succeeds { @turn_began == now }
 
   name = @members[@seat_of(client)].name
   var running = @running else fail Refusal.not_started
@@ -156,27 +161,29 @@ pub fn Room.play(edit self, client: ClientId, chord: Chord) -> List<Message> {
   news = "{name} plays {chord}.\n"
     + wording.comparison(before, chord, outcome.hearing)
     + wording.consequence(name, outcome.hearing, outcome.drawn.size, outcome.completes_lap)
-  @finish_move(running, client, news, outcome.drawn)
+  @finish_move(running, client, news, outcome.drawn, now)
 }
 
-pub fn Room.pass(edit self, client: ClientId) -> List<Message> {
+pub fn Room.pass(edit self, client: ClientId, now: MonotonicTime) -> List<Message> {
   claim succeeds == (old self).is_turn_of(client)
   claim if succeeds { @keeps_other_hands(old self, client) } else { self == old self }
+  claim if succeeds { @turn_began == now }
 
   name = @members[@seat_of(client)].name
   var running = @running else fail Refusal.not_started
   drawn = running.pass(name)
-  @finish_move(running, client, "{name} passes, and draws a card.\n", drawn)
+  @finish_move(running, client, "{name} passes, and draws a card.\n", drawn, now)
 }
 
 // Returns the player who has kept the table waiting, and the news that they're to lose their seat.
 // No clock runs out by itself, so a patient table can take as long as it likes.
-pub fn Room.call_time(self, caller: ClientId) -> (ClientId, List<Message>) {
+pub fn Room.call_time(self, caller: ClientId, now: MonotonicTime) -> (ClientId, List<Message>) {
+  claim succeeds == (@is_playing() and now - @turn_began >= 3m)
   claim if succeeds { @is_turn_of(result.0) }
 
   running = @running else fail Refusal.not_started
-  left = thinking_time - (Clock.monotonic() - @turn_began)
-  if left.ms() > 0 { fail Refusal.too_soon(left.ms().ceil_div(1000)) }
+  left = thinking_time - (now - @turn_began)
+  if left > 0s { fail Refusal.too_soon(left.micros().ceil_div(1_000_000)) }
   slow = @members[running.turn]
   (slow.client, @announce("{@members[@seat_of(caller)].name} calls time on {slow.name}.\n"))
 }
@@ -199,10 +206,11 @@ fn Room.finish_move(
   mover: ClientId,
   news: Str,
   drawn: [Note],
+  now: MonotonicTime,
 ) -> List<Message> {
   proved require are_seated(@members, running)
 
-  @turn_began = Clock.monotonic()
+  @turn_began = now
   var messages = @announce(news)
   if not drawn.is_empty() {
     messages.push(Message { to: mover, text: "You drew {chords.spell(drawn)}.\n" })

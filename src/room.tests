@@ -5,11 +5,13 @@ const bob = 2
 const anns_hand = "C C C# D D D# E F F G G# A A# B"
 const bobs_hand = "C# D D# E F F# F# F# G G# A A# B B"
 
+fn now() -> MonotonicTime { Clock.monotonic() }
+
 // Seats ann and bob, and deals these hands. The stock is drawn from its end.
 fn deal(edit room: Room, hands: (Str, Str), stock: Str) -> List<Message> {
   _ = room.join(ann, "ann")
   _ = room.join(bob, "bob")
-  room.start(notes_of("{stock} {hands.1} {hands.0}"))
+  room.start(notes_of("{stock} {hands.1} {hands.0}"), now())
 }
 
 fn heard_by(client: ClientId, messages: [Message]) -> Text {
@@ -28,7 +30,7 @@ test "a player sees their hand below the table's chord, and then each pairing" {
              C     D        F
 
     """
-  expect heard_by(ann, room.play(ann, chord("A F C"))) == """
+  expect heard_by(ann, room.play(ann, chord("A F C"), now())) == """
     ann plays C F A.
     From C E G to C F A, the chord rose.
       C>C 0, E>F +1, G>A +2  (moves 3, net +3)
@@ -37,7 +39,7 @@ test "a player sees their hand below the table's chord, and then each pairing" {
       Lap [###.........] 3/12  Stock 7  Cards: ann 11, bob 14
 
     """
-  expect heard_by(bob, room.play(bob, chord("B E G#"))) == """
+  expect heard_by(bob, room.play(bob, chord("B E G#"), now())) == """
     bob plays E G# B.
     From C F A to E G# B, the chord fell.
       C>B -1, F>E -1, A>G# -1  (moves 3, net -3)
@@ -50,12 +52,13 @@ test "a player sees their hand below the table's chord, and then each pairing" {
     """
 }
 
-test "everyone hears of a lap, and its player is asked to play again" {
+test "everyone hears of a lap, and its player is asked to play again, with the full time" {
   var room = Room("main")
   _ = deal(edit room, (anns_hand, bobs_hand), "C D E F")
-  _ = room.play(ann, chord("C F A"))
-  _ = room.play(bob, chord("D F# B"))
-  messages = room.play(ann, chord("C D# G#"))
+  _ = room.play(ann, chord("C F A"), now())
+  _ = room.play(bob, chord("D F# B"), now())
+  messages = room.play(ann, chord("C D# G#"), now() + 2m)
+  expect room.call_time(bob, now() + 3m) fails :too_soon(120)
   expect heard_by(bob, messages).contains("*** ann completes a full lap! ***\n\nann to rise")
   expect heard_by(ann, messages).contains("Your turn.")
 }
@@ -63,9 +66,24 @@ test "everyone hears of a lap, and its player is asked to play again" {
 test "a game that empties the stock can have several winners" {
   var room = Room("main")
   _ = deal(edit room, (anns_hand, bobs_hand), "C D")
-  _ = room.pass(ann)
-  expect heard_by(ann, room.pass(bob)).contains("the fewest cards win. ann and bob win!")
+  _ = room.pass(ann, now())
+  expect heard_by(ann, room.pass(bob, now())).contains("the fewest cards win. ann and bob win!")
   expect not room.is_playing()
+}
+
+test "the three minutes start again when the turn's holder leaves, and not when another does" {
+  (turn, leaver) = (each(0..4), each(0..4))
+  began = now()
+  var room = Room("main")
+  for client in 0..4 { _ = room.join(client, "player{client}") }
+  _ = room.start(game.shuffled_deck(), began - 1h)
+  for client in 0..4 + turn { _ = room.pass(client % 4, began) }
+  _ = room.leave(leaver, began + 2m)
+
+  (slow, due) = if leaver == turn { ((turn + 1) % 4, began + 5m) } else { (turn, began + 3m) }
+  caller = (leaver + 2) % 4
+  expect room.call_time(caller, due - 1us) fails :too_soon(1)
+  expect room.call_time(caller, due).0 == slow
 }
 
 // Ann rises, hovers, falls and passes. Bob draws only the Gs.
@@ -75,11 +93,11 @@ fn bobs_transcript(hidden: [Note; 16]) -> Text {
   var room = Room("main")
   var messages = deal(edit room, (hand, bobs_hand), stock)
   for choice in ["C F A", "B F# A", "B E G#"] {
-    messages += room.play(ann, chord(choice))
-    messages += room.pass(bob)
+    messages += room.play(ann, chord(choice), now())
+    messages += room.pass(bob, now())
   }
 
-  messages += room.pass(ann)
+  messages += room.pass(ann, now())
   heard_by(bob, messages) + room.look(bob)
 }
 
