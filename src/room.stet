@@ -15,6 +15,7 @@ pub type Room {
   pub readonly members: List<Member> = [],
   running: Game? = none,
   turn_began: MonotonicTime = MonotonicTime.distant_past(),
+  has_leader_left: Bool = false,  // whether the player who led this game has left it
 }
   // Nobody has two seats, and no two players have the same name.
   claim @members.size <= 6 and are_distinct(@members)
@@ -124,6 +125,7 @@ pub fn Room.leave(edit self, client: ClientId, now: MonotonicTime) -> List<Messa
   @members.remove(at)
   var running = interrupted else return messages
   if at == running.turn { @turn_began = now }
+  if at == 0 { @has_leader_left = true }
   running.leave(at)
   messages + @next_turn(running)
 }
@@ -137,6 +139,7 @@ pub fn Room.start(edit self, take deck: List<Note>, now: MonotonicTime) -> List<
   if @members.size < min_players { fail Refusal.too_few }
   dealt = Game.deal(@members.map(member => member.name), deck)
   @running = dealt
+  @has_leader_left = false
   @turn_began = now
   opening = "Everyone is dealt {game.hand_size} cards.\n"
   List.filled_by(@members.size, at => Message {
@@ -225,7 +228,9 @@ fn Room.next_turn(edit self, take running: Game) -> List<Message> {
 
   if running.is_over() {
     @running = none
-    @members.push(@members.remove(0))  // Someone else leads the next game.
+
+    // The next player along leads the next game. If the leader has left, they're first already.
+    if not @has_leader_left { @members.push(@members.remove(0)) }
     return @announce(wording.ending(running))
   }
 

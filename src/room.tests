@@ -86,6 +86,23 @@ test "the three minutes start again when the turn's holder leaves, and not when 
   expect room.call_time(caller, due).0 == slow
 }
 
+// Deals a game, has these players leave it, and has the others pass until it's over.
+fn pass_out_a_game(edit room: Room, leavers: [ClientId]) {
+  _ = room.start(game.shuffled_deck(), now())
+  for leaver in leavers { _ = room.leave(leaver, now()) }
+  while room.running is some(running) { _ = room.pass(room.members[running.turn].client, now()) }
+}
+
+test "the lead moves on one seat after each game, even if its leader has left" {
+  (leaver, second, third) = each((0, "b, c", "c, b"), (1, "c, a", "a, c"), (2, "b, a", "a, b"))
+  var room = Room("main")
+  for client, name in ["a", "b", "c"] { _ = room.join(client, name) }
+  pass_out_a_game(edit room, [leaver])
+  expect room.summary() == "Table main: {second}.\n"
+  pass_out_a_game(edit room, [])
+  expect room.summary() == "Table main: {third}.\n"
+}
+
 // Ann rises, hovers, falls and passes. Bob draws only the Gs.
 fn bobs_transcript(hidden: [Note; 16]) -> Text {
   hand = "C F A A F# G# B E {chords.spell(hidden[..6])}"
