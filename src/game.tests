@@ -2,10 +2,10 @@ import clock { FakeRandom }
 import ./helpers { chord, notes_of }
 
 // A game with C E G on the table. The players are named a, b, c and so on, and it's a's turn.
-fn game_with(hands: [Str], stock: Str = "B A# A G#") -> Game {
+pub fn game_with(hands: [Str], stock: Str = "B A# A G#", climb: Int = 0) -> Game {
   seats =
     List.filled_by(hands.size, i => Seat { name: "abcdef"[i..i + 1], hand: notes_of(hands[i]) })
-  Game { seats, turn: 0, top: chord("C E G"), stock: notes_of(stock) }
+  Game { seats, turn: 0, top: chord("C E G"), stock: notes_of(stock), climb }
 }
 
 fn Game.hand(self, at: Int) -> Text { chords.spell(@seats[at].hand.sorted()) }
@@ -76,7 +76,7 @@ test "whoever brings the climb to twelve completes a lap, and plays again" {
 }
 
 test "steps beyond a lap count toward the next" {
-  var game = Game { ..game_with(["C F A D D D", "D E F"]), climb: 11 }
+  var game = game_with(["C F A D D D", "D E F"], climb: 11)
   expect game.play("a", chord("C F A")).completes_lap
   expect game.climb == 2
 }

@@ -1,3 +1,4 @@
+import ./game { game_with }
 import ./helpers { chord, notes_of }
 
 const ann = 1
@@ -69,6 +70,60 @@ test "a game that empties the stock can have several winners" {
   _ = room.pass(ann, now())
   expect heard_by(ann, room.pass(bob, now())).contains("the fewest cards win. ann and bob win!")
   expect not room.is_playing()
+}
+
+// A room in the middle of this game. Each player's client is the number of their seat.
+fn room_with(running: Game) -> Room {
+  members =
+    List.filled_by(running.seats.size, at => Member { client: at, name: running.seats[at].name })
+  Room { name: "main", members, running }
+}
+
+test "the table is told of a refill, and only its player of the cards" {
+  (hand, count, cards) = each(("C F A D", "2 cards", "A G#"), ("C F A D D", "1 card", "G#"))
+  (climb, lap) = each((0, ""), (9, "*** a completes a full lap! ***\n"))
+  var room = room_with(game_with([hand, "D E F"], climb: climb))
+  messages = room.play(0, chord("C F A"), now())
+  news = "(moves 3, net +3)\n{lap}a has too few for a chord, and draws {count}.\n"
+  expect heard_by(0, messages).contains("{news}You drew {cards}.\n\n")
+  expect heard_by(1, messages).contains("{news}\n")
+}
+
+test "the table is told what a hover or a pass costs" {
+  var room = room_with(game_with(["C E G", "D E F", "B B B"]))
+  expect heard_by(2, room.play(0, chord("C E G"), now())) == """
+    a plays C E G.
+    From C E G to C E G, the chord hovered.
+      C>C 0, E>E 0, G>G 0  (moves 0, net 0)
+    a takes it back, and draws 1 card.
+
+    b to rise from C E G.
+      Lap [............] 0/12  Stock 3  Cards: a 4, b 3, c 3
+
+    """
+  expect heard_by(1, room.pass(1, now())) == """
+    b passes, and draws a card.
+    You drew A.
+
+    c to rise from C E G.
+      Lap [............] 0/12  Stock 2  Cards: a 4, b 4, c 3
+
+    """
+}
+
+test "everyone is told why the game ended, and who won" {
+  var room = room_with(game_with(["C F A", "D E F", "B B B B"], "C"))
+  (messages, why, cards) = match each("shed", "stock", "alone") {
+    "shed" => (room.play(0, chord("C F A"), now()), "That was the last card. a", "a 0, b 3, c 4")
+    "stock" =>
+      (room.pass(0, now()), "The stock has run out, so the fewest cards win. b", "a 4, b 3, c 4")
+    else => (room.leave(0, now()) + room.leave(1, now()), "Everyone else has left. c", "c 4")
+  }
+
+  ending = "\n\n{why} wins!\n  Cards: {cards}\nType start for another game.\n"
+  expect room.members.all(member => heard_by(member.client, messages).ends_with(ending))
+  expect not heard_by(2, messages).contains("too few")
+  expect room.call_time(2, now() + 1h) fails :not_started
 }
 
 test "the three minutes start again when the turn's holder leaves, and not when another does" {
