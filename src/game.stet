@@ -40,6 +40,21 @@ spec fn Game.has_fewest(self, seat: Seat) -> Bool {
   every other in @seats { seat.hand.size <= other.hand.size }
 }
 
+// The games may differ in which cards are in the hands and the stock, but not in how many.
+pub spec fn Game.looks_like(self, other: Game) -> Bool {
+  @turn == other.turn
+    and @top == other.top
+    and @climb == other.climb
+    and @stock.size == other.stock.size
+    and seats_look_alike(@seats, other.seats)
+}
+
+pub spec fn seats_look_alike(a: [Seat], b: [Seat]) -> Bool {
+  a.size == b.size and every at in 0..a.size {
+    a[at].name == b[at].name and a[at].hand.size == b[at].hand.size
+  }
+}
+
 // Only the hand at `at` differs from `was`. It has lost the cards in `shed`, and gained `drawn`.
 spec fn Game.trades(self, was: Game, at: Int, shed: [Note], drawn: [Note]) -> Bool {
   0 <= at < @seats.size
@@ -167,7 +182,15 @@ pub fn Game.play(edit self, player: Str, chord: Chord) -> Outcome fails Refusal 
     == ((old self).may_move(player)
       and every note in chord.notes { (old @seats[@turn].hand).has(note) })
   claim if fails { self == old self }
+  claim if not (old self).may_move(player) {
+    if (old self).is_over() { fails :game_over } else { fails :not_your_turn }
+  } else if chord.notes.first_where(note => not (old @seats[@turn].hand).has(note))
+      is some(missing) {
+    fails :not_held(named) and named == missing
+  }
+
   claim if succeeds { ear.has_extremes(result.hearing, old @top, chord) }
+  claim if succeeds { result.hearing == ear.hear(old @top, chord) }
   claim if succeeds and ear.rises(old @top, chord) {
     @top == chord
       and @trades(old self, old @turn, chord.notes, result.drawn)
@@ -198,6 +221,15 @@ pub fn Game.play(edit self, player: Str, chord: Chord) -> Outcome fails Refusal 
   claim if succeeds and ear.rises(old @top, chord) {
     result.drawn.size == (if left == 1 or left == 2 { 3 - left } else { 0 })
       and @stock + result.drawn == (old @top).notes + old @stock
+  }
+
+  // What's left of the hand depends on no other cards, which lemmas/secrecy relies on.
+  claim if succeeds {
+    @seats[old @turn].hand
+      == without_cards(
+        old @seats[@turn].hand,
+        if ear.rises(old @top, chord) { chord.notes } else { [] },
+      ) + result.drawn
   }
 
   // Whoever sheds their last cards wins there and then, and wins alone.
@@ -280,14 +312,23 @@ fn Game.lay(edit self, chord: Chord) {
 }
 
 fn remove_cards(edit hand: List<Note>, cards: [Note]) {
+  claim hand == without_cards(old hand, cards)
   claim hand.size == (old hand).size - cards.size
   claim every note: Note {
     hand.count_of(note) == (old hand).count_of(note) - cards.count_of(note)
   }
 
-  for card in cards {
+  for at, card in cards {
+    invariant hand == without_cards(old hand, cards[..at])
+
     hand.remove(hand.find(card) else panic("the player holds the chord"))
   }
+}
+
+spec fn without_cards(hand: [Note], cards: [Note]) -> [Note] {
+  last = cards.last() else return hand
+  rest = without_cards(hand, cards[..cards.size - 1])
+  if rest.find(last) is some(at) { rest.without(at) } else { rest }
 }
 
 // The stock may have fewer cards than are owed, and then the game ends as it's emptied.

@@ -1,4 +1,6 @@
 // One of the server's tables: who sits at it, and what each of them is told.
+part lemmas/secrecy
+
 import ./chords { Chord, Note }
 import ./game { Game, max_players, min_players }
 import ./wording
@@ -9,6 +11,9 @@ pub type ClientId = Int
 
 pub data Member { client: ClientId, name: Text }
 pub data Message { to: ClientId, text: Text }
+
+// A play or a pass: the game after it, what the table hears of it, and the cards that it drew.
+data Move { game: Game, news: Text, drawn: List<Note> }
 
 pub type Room {
   name: Text,
@@ -52,6 +57,15 @@ spec fn Room.keeps_other_hands(self, was: Room, client: ClientId) -> Bool {
   } else {
     true
   }
+}
+
+// This is `was`, once its game has come to `next`.
+spec fn Room.carries_on(self, was: Room, next: Game) -> Bool {
+  lead_moves = next.is_over() and not was.has_leader_left and was.members.size > 0
+  @name == was.name
+    and @has_leader_left == was.has_leader_left
+    and (if next.is_over() { @running is none } else { @running == next })
+    and @members == if lead_moves { was.members[1..] + [was.members[0]] } else { was.members }
 }
 
 pub type Refusal =
@@ -106,7 +120,7 @@ pub fn Room.join(edit self, client: ClientId, name: Str) -> List<Message> {
   if @members.any(member => member.name == name) { fail Refusal.name_taken }
   @members.push(Member { client, name })
   hint = if @members.size >= min_players { "Type start when everyone is here.\n" } else { "" }
-  @announce("{name} sits down. {@summary()}{hint}")
+  announce(@members, "{name} sits down. {@summary()}{hint}")
 }
 
 pub fn Room.leave(edit self, client: ClientId, now: MonotonicTime) -> List<Message> {
@@ -120,14 +134,16 @@ pub fn Room.leave(edit self, client: ClientId, now: MonotonicTime) -> List<Messa
   claim @turn_began == if (old self).is_turn_of(client) { now } else { old @turn_began }
 
   at = @seat_of(client)
-  messages = @announce("{@members[at].name} leaves the table.\n")
+  var messages = announce(@members, "{@members[at].name} leaves the table.\n")
   interrupted = @running.take()
   @members.remove(at)
   var running = interrupted else return messages
   if at == running.turn { @turn_began = now }
   if at == 0 { @has_leader_left = true }
   running.leave(at)
-  messages + @next_turn(running)
+  messages += turn_messages(@members, running)
+  @carry_on(running)
+  messages
 }
 
 pub fn Room.start(edit self, take deck: List<Note>, now: MonotonicTime) -> List<Message> {
@@ -157,14 +173,25 @@ pub fn Room.play(edit self, client: ClientId, chord: Chord, now: MonotonicTime) 
   claim if succeeds { @keeps_other_hands(old self, client) } else { self == old self }
   claim if succeeds { @turn_began == now }
 
+  // The room adds nothing to the move, which lemmas/secrecy relies on.
+  claim if succeeds
+      and old @running is some(was)
+      and play_move(was, was.mover(), chord) returns move {
+    result == move_messages(old @members, client, move) and @carries_on(old self, move.game)
+  }
+
   name = @members[@seat_of(client)].name
-  var running = @running else fail Refusal.not_started
-  before = running.top
-  outcome = running.play(name, chord)
+  running = @running else fail Refusal.not_started
+  @finish_move(client, play_move(running, name, chord), now)
+}
+
+fn play_move(before: Game, name: Str, chord: Chord) -> Move {
+  var after = copy before
+  outcome = after.play(name, chord)
   news = "{name} plays {chord}.\n"
-    + wording.comparison(before, chord, outcome.hearing)
+    + wording.comparison(before.top, chord, outcome.hearing)
     + wording.consequence(name, outcome.hearing, outcome.drawn.size, outcome.completes_lap)
-  @finish_move(running, client, news, outcome.drawn, now)
+  Move { game: after, news, drawn: outcome.drawn }
 }
 
 pub fn Room.pass(edit self, client: ClientId, now: MonotonicTime) -> List<Message> {
@@ -173,9 +200,14 @@ pub fn Room.pass(edit self, client: ClientId, now: MonotonicTime) -> List<Messag
   claim if succeeds { @turn_began == now }
 
   name = @members[@seat_of(client)].name
-  var running = @running else fail Refusal.not_started
-  drawn = running.pass(name)
-  @finish_move(running, client, "{name} passes, and draws a card.\n", drawn, now)
+  running = @running else fail Refusal.not_started
+  @finish_move(client, pass_move(running, name), now)
+}
+
+fn pass_move(before: Game, name: Str) -> Move {
+  var after = copy before
+  drawn = after.pass(name)
+  Move { game: after, news: "{name} passes, and draws a card.\n", drawn }
 }
 
 // Returns the player who has kept the table waiting, and the news that they're to lose their seat.
@@ -188,7 +220,10 @@ pub fn Room.call_time(self, caller: ClientId, now: MonotonicTime) -> (ClientId, 
   left = thinking_time - (now - @turn_began)
   if left > 0s { fail Refusal.too_soon(left.micros().ceil_div(1_000_000)) }
   slow = @members[running.turn]
-  (slow.client, @announce("{@members[@seat_of(caller)].name} calls time on {slow.name}.\n"))
+  (
+    slow.client,
+    announce(@members, "{@members[@seat_of(caller)].name} calls time on {slow.name}.\n"),
+  )
 }
 
 pub fn Room.look(self, client: ClientId) -> Text {
@@ -202,28 +237,41 @@ pub fn Room.look(self, client: ClientId) -> Text {
   wording.view(running, @seat_of(client))
 }
 
-// Everyone hears the news, but only the mover sees which cards were drawn.
 fn Room.finish_move(
   edit self,
-  take running: Game,
   mover: ClientId,
-  news: Str,
-  drawn: [Note],
+  take move: Move,
   now: MonotonicTime,
 ) -> List<Message> {
-  proved require are_seated(@members, running)
+  proved require are_seated(@members, move.game)
 
   @turn_began = now
-  var messages = @announce(news)
-  if not drawn.is_empty() {
-    messages.push(Message { to: mover, text: "You drew {chords.spell(drawn)}.\n" })
-  }
-
-  messages + @next_turn(running)
+  messages = move_messages(@members, mover, move)
+  @carry_on(move.game)
+  messages
 }
 
-// Takes the game as it now stands, and says whose turn it is, or else ends it.
-fn Room.next_turn(edit self, take running: Game) -> List<Message> {
+// Everyone hears the news, but only the mover sees which cards were drawn.
+fn move_messages(members: [Member], mover: ClientId, move: Move) -> List<Message> {
+  var messages = announce(members, move.news)
+  if not move.drawn.is_empty() {
+    messages.push(Message { to: mover, text: "You drew {chords.spell(move.drawn)}.\n" })
+  }
+
+  messages + turn_messages(members, move.game)
+}
+
+// Says whose turn it is, or else how the game ended.
+fn turn_messages(members: [Member], running: Game) -> List<Message> {
+  if running.is_over() { return announce(members, wording.ending(running)) }
+  List.filled_by(members.size, at => {
+    text = if at == running.turn { wording.view(running, at) } else { wording.status(running) }
+    Message { to: members[at].client, text }
+  })
+}
+
+// Keeps the game as it now stands, unless it's over.
+fn Room.carry_on(edit self, take running: Game) {
   proved require are_seated(@members, running)
 
   if running.is_over() {
@@ -231,20 +279,15 @@ fn Room.next_turn(edit self, take running: Game) -> List<Message> {
 
     // The next player along leads the next game. If the leader has left, they're first already.
     if not @has_leader_left { @members.push(@members.remove(0)) }
-    return @announce(wording.ending(running))
+  } else {
+    @running = running
   }
-
-  @running = running
-  List.filled_by(@members.size, at => {
-    text = if at == running.turn { wording.view(running, at) } else { wording.status(running) }
-    Message { to: @members[at].client, text }
-  })
 }
 
 fn Room.seat_of(self, client: ClientId) -> Size {
   @members.find_where(member => member.client == client) else panic("the client sits here")
 }
 
-fn Room.announce(self, text: Str) -> List<Message> {
-  @members.map(member => Message { to: member.client, text })
+fn announce(members: [Member], text: Str) -> List<Message> {
+  members.map(member => Message { to: member.client, text })
 }

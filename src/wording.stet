@@ -1,4 +1,6 @@
 // What players read.
+part lemmas/views
+
 import ./chords { Chord, Note, circle }
 import ./ear { Hearing, Voice }
 import ./game { Game, lap }
@@ -84,6 +86,9 @@ fn card_counts(game: Game) -> Text {
 
 // What one seat sees: the status, and its own hand lined up below the chord on the table.
 pub fn view(game: Game, seat: Size) -> Text {
+  require seat < game.seats.size
+  claim never panics
+
   heading = if seat == game.turn {
     "\nYour turn. Rise from {game.top}, or pass.\n{standings(game)}"
   } else {
