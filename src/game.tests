@@ -8,6 +8,21 @@ pub fn game_with(hands: [Str], stock: Str = "B A# A G#", climb: Int = 0) -> Game
   Game { seats, turn: 0, top: chord("C E G"), stock: notes_of(stock), climb }
 }
 
+// The same game with other cards in the stock, and in each hand but the viewer's. It keeps the top
+// `drawn` cards of the stock, and which of the `shown` notes each hand has.
+pub fn with_other_secrets(game: Game, viewer: Int?, shown: [Note], drawn: Size) -> Game {
+  unshown = helpers.every_note.filter(note => not shown.has(note))
+  var other = copy game
+  for at in 0..max(other.stock.size - drawn, 0) { other.stock[at] = Random.below(circle) }
+  for at, edit seat in other.seats {
+    for edit card in seat.hand {
+      if viewer != at and not shown.has(card) { card = unshown[Random.below(unshown.size)] }
+    }
+  }
+
+  other
+}
+
 fn Game.hand(self, at: Int) -> Text { chords.spell(@seats[at].hand.sorted()) }
 
 fn Game.all_cards(self) -> List<Note> {

@@ -2,6 +2,8 @@
 import ./chords { Chord, Note }
 import ./ear
 
+pub const every_note: List<Note> = [0, 1, 2, 3, 4, 5, 6, 7, 8, 9, 10, 11]
+
 pub fn notes_of(text: Str) -> List<Note> {
   text.words().map(word => chords.parse_note(word) else panic("not a note"))
 }
@@ -10,10 +12,9 @@ pub fn chord(text: Str) -> Chord { Chord.of(notes_of(text)) else panic("not a ch
 
 // All 715 chords.
 pub fn every_chord() -> List<Chord> {
-  notes: List<Note> = [0, 1, 2, 3, 4, 5, 6, 7, 8, 9, 10, 11]
   var found = List<Chord>()
   for bits in 0..1 << 12 {
-    if Chord.of(notes.filter(note => (bits >> note) & 1 == 1)) is some(one) { found.push(one) }
+    if Chord.of(every_note.filter(note => (bits >> note) & 1 == 1)) is some(one) { found.push(one) }
   }
 
   found

@@ -8,6 +8,11 @@ const bobs_hand = "C# D D# E F F# F# F# G G# A A# B B"
 
 fn now() -> MonotonicTime { Clock.monotonic() }
 
+// These let the hall's tests see and change the cards.
+pub fn game_in(room: Room) -> Game? { room.running }
+
+pub fn replace_game(edit room: Room, running: Game) { room.running = running }
+
 // Seats ann and bob, and deals these hands. The stock is drawn from its end.
 fn deal(edit room: Room, hands: (Str, Str), stock: Str) -> List<Message> {
   _ = room.join(ann, "ann")

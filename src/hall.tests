@@ -1,0 +1,140 @@
+// Six clients act at random at two tables, for many games on end.
+import clock { FakeRandom }
+import ./chords { Chord, Note }
+import ./game { with_other_secrets }
+import ./helpers
+import ./room { game_in, replace_game }
+
+type Step = command(ClientId, Command) | reconnect(ClientId) | wait
+
+fn full_hall() -> Hall {
+  var hall = Hall {}
+  for _ in 0..6 { _ = hall.connect() }
+  hall
+}
+
+fn pick<T: Copy>(choices: [T]) -> T { choices[Random.below(choices.size)] }
+
+fn chord_from(notes: [Note]) -> Chord? {
+  Chord.of(List.filled_by(3 + Random.below(2), _ => pick(notes)))
+}
+
+// Mostly, whoever has the turn moves. If they aren't `skilled`, they tend to empty the stock.
+fn Hall.choose_step(self, is_skilled: Bool) -> Step {
+  client = pick(@clients.keys().sorted())
+  if @clients.at(client).room is some(name)
+      and game_in(@rooms.at(name)) is some(running)
+      and Random.below(10) < 7 {
+    mover = @rooms.at(name).members[running.turn].client
+    hand = running.seats[running.turn].hand
+    choice = if is_skilled { helpers.rising_chord(running.top, hand) } else { chord_from(hand) }
+    return :command(mover, if choice is some(chord) { :play(chord) } else { :pass })
+  }
+
+  chord = chord_from(helpers.every_note) else helpers.chord("C F A")
+  match Random.below(40) {
+    0 => :wait
+    1 => :reconnect(client)
+    2 => :command(client, :leave)
+    3 => :command(client, pick([Command.help, :compare(chord, chord)]))
+    4..=15 => :command(client, :join(pick<Text>(["a", "b", "c", "d"]), pick<Text>(["x", "y"])))
+    else => :command(client, pick([Command.tables, :start, :play(chord), :pass, :look, :timeout]))
+  }
+}
+
+// Takes a step as talk.stet would, and returns what each client is sent.
+fn Hall.take_step(edit self, step: Step) -> Map<ClientId, Text> {
+  var tx = Tx.for_test()
+  match step {
+    :command(client, command) => {
+      before = copy self
+      @run(edit tx, client, command) catch refusal {
+        self = before
+        @tell(edit tx, client, "{refusal}\n")
+      }
+    }
+    :reconnect(client) => {
+      @disconnect(edit tx, client)
+      _ = @connect()
+    }
+    :wait => _ = tasks.sleep(3m)
+  }
+
+  var sent = Map<ClientId, Text>()
+  for client in @clients.keys().sorted() { sent[client] = @take_outbox(client).text }
+  sent
+}
+
+// Gives each table the game that it has in `real`, but changes every card that the viewer may not
+// see by the end of this step.
+fn Hall.copy_games_with_other_secrets(edit self, real: Hall, viewer: ClientId, step: Step) {
+  shown: List<Note> = if step is :command(_, :play(chord)) { chord.notes } else { [] }
+  drawn = match step {
+    :command(client, :play(_)) if client == viewer => 2
+    :command(client, :pass) if client == viewer => 1
+    else => 0
+  }
+
+  for name in real.rooms.keys().sorted() {
+    running = game_in(real.rooms.at(name)) else continue
+    seat = real.rooms.at(name).members.find_where(member => member.client == viewer)
+    replace_game(edit @rooms.at_to_edit(name), with_other_secrets(running, seat, shown, drawn))
+  }
+}
+
+fn without_hand(view: Str) -> Text {
+  view.lines()
+    .filter(line => not line.starts_with("  hand ") and not line.starts_with("     "))
+    .join("\n")
+}
+
+// Runs two halls that differ in all that a viewer may not see, and returns what the viewer is sent.
+fn compare_worlds(steps: Int, is_skilled: Bool) -> Text {
+  var real = full_hall(), other = full_hall(), transcript = ""
+  for _ in 0..steps {
+    viewer = real.clients.keys().min() else panic("there are six clients")
+    step = real.choose_step(is_skilled)
+    other.copy_games_with_other_secrets(real, viewer, step)
+    seen = real.take_step(step).get(viewer) else ""
+    seen_in_other = other.take_step(step).get(viewer) else ""
+    if step is :command(_, :start) {
+      // Each hall shuffles for itself, so the viewer is dealt other cards too.
+      expect without_hand(seen) == without_hand(seen_in_other)
+    } else {
+      expect seen == seen_in_other
+    }
+
+    transcript.add(seen)
+  }
+
+  transcript
+}
+
+test "nothing that a client is sent depends on the stock's cards, or on another's hand"
+    with Random = FakeRandom {} {
+  transcript = compare_worlds(3000, is_skilled: true) + compare_worlds(6000, is_skilled: false)
+
+  // The viewer did get to hear of each of these.
+  phrases: List<Str> = [
+    "Everyone is dealt",
+    "You drew",
+    "chord rose",
+    "chord fell",
+    "chord hovered",
+    "passes",
+    "full lap",
+    "too few for a chord",
+    "calls time",
+    "leaves the table",
+    "the last card",
+    "stock has run out",
+    "Everyone else has left",
+    "You don't hold",
+    "isn't your turn",
+    "to go",
+    "middle of a game",
+    "Not during a game",
+    "No table is waiting",
+  ]
+  expect phrases.filter(phrase => not transcript.contains(phrase)) == []
+}
