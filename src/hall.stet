@@ -61,6 +61,14 @@ pub fn Hall.tell(edit self, edit tx: Tx, client: ClientId, text: Str) {
 }
 
 pub fn Hall.run(edit self, edit tx: Tx, client: ClientId, command: Command) {
+  // A connection looks and moves only as itself, and unseats another only by calling time on them.
+  claim before Room.look(_, viewer) { viewer == client }
+  claim before Room.play(_, mover, _, _) { mover == client }
+  claim before Room.pass(_, mover, _) { mover == client }
+  claim before Room.leave(_, leaver, _) {
+    leaver == client or (last Room.call_time returned called and called.0 == leaver)
+  }
+
   now = Clock.monotonic()
   match command {
     :help => @tell(edit tx, client, wording.help)
@@ -123,6 +131,10 @@ fn Hall.unseat(edit self, edit tx: Tx, client: ClientId, room_name: Text) {
 }
 
 fn Hall.deliver(edit self, edit tx: Tx, messages: [Message]) {
+  claim before Hall.tell(_, _, to, text) {
+    messages.any(message => message.to == to and message.text == text)
+  }
+
   for message in messages { @tell(edit tx, message.to, message.text) }
 }
 

@@ -138,3 +138,64 @@ test "nothing that a client is sent depends on the stock's cards, or on another'
   ]
   expect phrases.filter(phrase => not transcript.contains(phrase)) == []
 }
+
+// The cards in the hand rows of a view.
+fn hand_in(view: Str) -> List<Note> {
+  rows = view.cut_text("  hand ").1 else panic("no hand is shown")
+  helpers.notes_of(rows.replace(".", "")).sorted()
+}
+
+fn Hall.expect_seats_in_order(self) {
+  for client in @clients.keys() {
+    sits_at = @rooms.keys_where((_, room) => room.members.any(member => member.client == client))
+    expect sits_at == if @clients.at(client).room is some(name) { [name] } else { [] }
+  }
+
+  @rooms.each((_, room) => {
+    expect not room.members.is_empty() and room.members.all(member => @clients.has(member.client))
+    if game_in(room) is some(running) {
+      cards = running.stock + running.top.notes + running.seats.flat_map(seat => seat.hand)
+      expect cards.sorted().map(note => Int(note)) == List.filled_by(120, i => i / 10)
+    }
+  })
+}
+
+test "each client has its own seat and hand, and hears from its own table alone"
+    with Random = FakeRandom {} {
+  is_skilled = each(true, false)
+  var hall = full_hall(), hands_shown = 0
+  for _ in 0..3000 {
+    step = hall.choose_step(is_skilled)
+    before = copy hall
+    sent = hall.take_step(step)
+    hall.expect_seats_in_order()
+
+    actor: ClientId? = match step {
+      :command(client, _) | :reconnect(client) => client
+      :wait => none
+    }
+
+    for client, text in sent {
+      if client == actor { expect text != "" }
+      if text == "" or text == wording.welcome { continue }
+      if client != actor {
+        room_name = before.room_of(client)
+        expect actor is some(id)
+          and [before, hall].any(
+            state => state.clients.get(id) is some(row) and row.room == room_name
+          )
+      }
+
+      if text.contains("\n  hand ") {
+        room = hall.rooms.at(hall.room_of(client))
+        name = room.members.first_where(member => member.client == client)?.name
+        seats = game_in(room)?.seats else panic("a game is running")
+        expect seats.filter(seat => seat.name == name).map(seat => seat.hand.sorted())
+          == [hand_in(text)]
+        hands_shown += 1
+      }
+    }
+  }
+
+  expect hands_shown > 500
+}
