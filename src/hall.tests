@@ -199,3 +199,13 @@ test "each client has its own seat and hand, and hears from its own table alone"
 
   expect hands_shown > 500
 }
+
+test "32 KB may wait for a client, and after that it's told only goodbye" {
+  var hall = Hall {}, tx = Tx.for_test()
+  client = hall.connect()
+  _ = hall.take_outbox(client)
+  backlog = "x".repeat(32 * 1024)
+  for text in [backlog, "y", "z"] { hall.tell(edit tx, client, text) }
+  expect hall.take_outbox(client)
+    == Outbox { text: "{backlog}You fell too far behind. Goodbye.\n", is_last: true }
+}

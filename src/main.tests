@@ -218,6 +218,19 @@ test "a long list of tables is cut short" with scenarios {
   })
 }
 
+test "tables lists the first twenty by name, full ones included" with scenarios {
+  with_server(() => {
+    for i in reverse 0..20 { _ = send("p{i}", "join p t{i.zero_pad(2)}\n") }
+    connect(["ann"])
+    rows = List.filled_by(20, i => "Table t{i.zero_pad(2)}: p.\n")
+    expect send("ann", "tables\n") == rows.join("")
+
+    seat(["a", "b", "c", "d", "e", "f"])
+    expect send("ann", "tables\n")
+      == "Table main: a, b, c, d, e, f.\n{rows[..19].join("")}And 1 more.\n"
+  })
+}
+
 test "a client that stops reading holds nobody up, and is dropped" with scenarios {
   with_server(() => {
     _ = send("deaf", "join deaf\n")
@@ -239,6 +252,27 @@ test "a client may be quiet for an hour, but can't send an endless line" with sc
     expect receive("ann") == ""
     wait(1m)
     expect receive("ann") == "You've been quiet for too long. Goodbye.\n"
+  })
+}
+
+test "a line may have 256 bytes, and no more" with scenarios {
+  with_server(() => {
+    connect(["ann"])
+    expect send("ann", "{"help".pad_end(256)}\n") == wording.help
+    expect send("ann", "{"help".pad_end(257)}\n") == "That line is too long. Goodbye.\n"
+  })
+}
+
+test "hearing news isn't typing, and a player who is dropped for quiet loses their seat"
+    with scenarios {
+  with_server(() => {
+    seat(["ann", "bob"])
+    wait(40m)
+    expect send("bob", "compare C E G to C F A\n").contains("the chord rose")
+    _ = send("bob", "start\n")
+    wait(21m)
+    expect receive("ann").ends_with("You've been quiet for too long. Goodbye.\n")
+    expect receive("bob").starts_with("ann leaves the table.\n\nEveryone else has left. bob wins!")
   })
 }
 
