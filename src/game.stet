@@ -318,9 +318,7 @@ fn remove_cards(edit hand: List<Note>, cards: [Note]) {
     hand.count_of(note) == (old hand).count_of(note) - cards.count_of(note)
   }
 
-  for at, card in cards {
-    invariant hand == without_cards(old hand, cards[..at])
-
+  for card in cards {
     hand.remove(hand.find(card) else panic("the player holds the chord"))
   }
 }

@@ -12,8 +12,6 @@ pub proof fn view_hides_other_hands(a: Game, b: Game, at: Size) {
   require a.looks_like(b), at < a.seats.size, a.seats[at].hand == b.seats[at].hand
   claim view(a, at) == view(b, at)
 
-  status_hides_all_cards(a, b)
-  prove card_counts(a) == card_counts(b)
   prove standings(a) == standings(b)
 }
 
