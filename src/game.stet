@@ -121,6 +121,11 @@ pub fn Game.deal(names: [Text], take deck: List<Note>) -> Game {
 
   claim result.seats.size == names.size
   claim every at, seat in result.seats { seat.name == names[at] and seat.hand.size == 14 }
+  claim result.stock == (old deck)[..(old deck).size - 14 * names.size]
+  claim every at, seat in result.seats {
+    seat.hand == (old deck)[(old deck).size - 14 * (at + 1)..(old deck).size - 14 * at]
+  }
+
   claim result.top.notes == [0, 4, 7] and result.climb == 0
   claim result.turn == 0 and result.may_move(names[0])
 

@@ -10,8 +10,12 @@ import ./game
 import ./hall { Shared }
 import ./talk
 
-// Every game is dealt from a full deck.
+// Every game is dealt from a full deck, which was shuffled for that command.
 claim before game.Game.deal(_, deck) { game.is_full_deck(deck) }
+
+claim before game.Game.deal(_, deck) inside hall.Hall.run {
+  last game.shuffled_deck returned shuffled and shuffled == deck
+}
 
 data Options is cli.Cli {
   listen: net.Address,  // where players connect
