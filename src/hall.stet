@@ -119,6 +119,8 @@ fn Hall.act<E>(
 fn Hall.seat(edit self, edit tx: Tx, client: ClientId, name: Str, room_name: Str) {
   if @clients.at(client).room is not none { fail Refusal.already_seated }
   @clients.at_to_edit(client).room = room_name
+
+  // allow(slow-guard): join checks that the client is new to a table of six at most.
   messages = @rooms.get_or_insert(room_name, Room(room_name)).join(client, name)
   @deliver(edit tx, messages)
 }
