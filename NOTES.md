@@ -23,7 +23,10 @@ want changed.
 4. There's no highest play: whatever chord is on the table, some chord rises from it.
 5. I shed cards only on my turn, by laying a rising chord that I hold, and the same goes for everyone.
 6. No card is ever lost or made up.
-7. Nobody else sees my hand, apart from the chords that I play.
+7. Nobody else sees my hand, apart from the chords that I play, and nobody sees the order of the stock.
+8. The shuffle favors no order of the cards.
+9. My connection moves for my seat alone, and I'm unseated by another only after holding the turn for
+   three minutes.
 
 ## Other rules
 - The pack has ten cards of each note. Beaten chords, and the hand of a player who leaves, go under
@@ -32,10 +35,12 @@ want changed.
 - Steps beyond a lap count toward the next. A fall or a hover doesn't move the climb.
 - A move that's out of turn, misspelled or not in the hand is refused, and costs nothing.
 - If the closest pairings differ in net movement, the lowest and the highest are both shown.
-- The first to sit down leads the first game, and the lead moves on one seat after each game.
+- The first to sit down leads the first game, and the lead moves on one seat after each game. If
+  the leader has left, it goes to the next player along.
 - Nobody can join a table during a game. A player who leaves or is disconnected can't come back into
   that game, and if only one is left, they win.
-- The three minutes for `timeout` start again with each move, including before a lap's extra turn.
+- The three minutes for `timeout` start again with each move, including before a lap's extra turn,
+  and when the player who holds the turn leaves.
 - Names of players and tables are 1 to 16 ASCII letters or digits, and are shown in lower case. A
   player's name only has to be unique at their table.
 - `tables` lists the first 20 by name, full ones included, and counts the rest.

@@ -47,23 +47,49 @@ with no cards wins.
 | `help`, `leave`, `quit` | Gives the rules, leaves the table, or hangs up |
 
 ## What's proved
+Chords
 - A chord rises exactly when every closest pairing moves upward overall, and falls exactly when
   every one moves downward. The pairings that are picked to be shown are closest ones.
 - The same notes in any order make the same chord.
 - Turning both chords equally around the circle leaves the verdict unchanged.
 - There's no highest play: every chord rises to the one a step above it.
+
+Games
+- Every game is dealt from the full pack, 14 cards each, and after that no card is lost or made up.
+- The deck is shuffled for each deal by Fisher-Yates, which favors no order so long as the system's
+  random numbers are fair.
 - A play is accepted exactly when the game is on, it's that player's turn, and they hold the cards.
   They shed those cards only if the chord rose, and nobody else's hand changes.
+- A fall draws two cards, and a hover or a pass one, as far as the stock goes. A rise draws none,
+  unless it leaves one or two cards, and then it draws back up to three.
 - A lap is completed, and the turn kept, exactly when a rise brings the climb to 12 or more.
-- After the deal, no card is lost or made up.
+- A game is over exactly when a hand or the stock is empty, or one player is left. The winners are
+  those with the fewest cards, so a player who sheds their last cards wins alone.
 
-The proofs cover calls that return. That any two chords do get a verdict is tested, for all 511,225
-pairs. These are only tested too: reading commands and wording replies, the shuffle and the deal, how
-many cards a miss costs, who wins, matching a connection to its seat, that hands stay secret,
-`timeout`, and slow or lost connections.
+Tables
+- A game's seats are always those of the table's members, in the same order. A connection plays,
+  passes and looks only as itself. When it leaves, nobody else loses a seat or a card.
+- Time can be called exactly when a turn has lasted three minutes, and only on its holder. The clock
+  starts again with each deal, each move, and when the turn's holder leaves, but not when another does.
+- What a table tells you doesn't depend on which cards are in the stock or in another's hand, apart
+  from the chords that are played and the cards that you're dealt or draw. That covers joining, the
+  deal, plays, passes, `look`, `timeout`, leaving, the ending, refusals and its line in `tables`.
+
+### Where the proofs stop
+- They cover calls that return. That any two chords do get a verdict is tested, for all 511,225 pairs.
+- The proof of secret hands is about one table, and the methods of Room that src/lemmas/secrecy.stet
+  lists. That the hall passes each message to its own client, and adds no secret, is tested: two halls
+  with different hidden cards take 9,000 random steps, and must tell a client the same. Nothing checks
+  how long a reply takes. A leaver's cards go under the stock, so a long game can draw them.
+- That a connection never takes a second seat at a table is checked at run time.
+
+These are only tested too: reading commands and wording replies, including the names of the winners
+and the news of a refill; that a table keeps the game as each move leaves it, and is told the right
+time; matching a socket to its client and its table, and that it hears from no other table; who leads
+the next game; the list of tables; and slow, quiet or lost connections.
 
 ## Where things are
-In src/, chords and ear judge chords, with longer proofs in lemmas/. game has the rules of play, room
-is one table, and hall is all that connections share. commands reads lines, wording writes them, and
-talk runs a connection. test/play.py plays 40 games at once against the built server. NOTES.md has
-the readings of the spec, and the smaller rules.
+In src/, chords and ear judge chords. game has the rules of play, room is one table, and hall is all
+that connections share. commands reads lines, wording writes them, and talk runs a connection. The
+longer proofs are in src/lemmas/. test/play.py plays 40 games at once against the built server.
+NOTES.md has the readings of the spec, and the smaller rules.
