@@ -244,6 +244,16 @@ test "a client that stops reading holds nobody up, and is dropped" with scenario
   })
 }
 
+test "a stranger who floods a table can't cost a slow reader their seat" with scenarios {
+  with_server(() => {
+    seat(["ann"])
+    for _ in 0..15 { _ = send("bob", "join bob\nleave\n".repeat(200)) }
+    expect not write_bytes("ann", "", 1s).is_closed()
+    expect send("bob", "join ann\n") == "Someone at that table has that name.\n"
+    expect send("ann", "look\n") == "Table main: ann.\n"
+  })
+}
+
 test "a client may be quiet for an hour, but can't send an endless line" with scenarios {
   with_server(() => {
     connect(["ann", "bob"])
