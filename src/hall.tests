@@ -42,8 +42,8 @@ fn Hall.choose_step(self, is_skilled: Bool) -> Step {
   }
 }
 
-// Takes a step as talk.stet would, and returns what each client is sent.
-fn Hall.take_step(edit self, step: Step) -> Map<ClientId, Text> {
+// Takes a step as talk.stet would, and leaves what each client is told in its outbox.
+fn Hall.apply(edit self, step: Step) {
   var tx = Tx.for_test()
   match step {
     :command(client, command) => {
@@ -59,7 +59,11 @@ fn Hall.take_step(edit self, step: Step) -> Map<ClientId, Text> {
     }
     :wait => _ = tasks.sleep(3m)
   }
+}
 
+// Takes a step, and returns what each client is sent.
+fn Hall.take_step(edit self, step: Step) -> Map<ClientId, Text> {
+  @apply(step)
   var sent = Map<ClientId, Text>()
   for client in @clients.keys().sorted() { sent[client] = @take_outbox(client).text }
   sent
@@ -198,6 +202,34 @@ test "each client has its own seat and hand, and hears from its own table alone"
   }
 
   expect hands_shown > 500
+}
+
+fn Hall.has_turn(self, client: ClientId) -> Bool {
+  @clients.at(client).room is some(name)
+    and game_in(@rooms.at(name)) is some(running)
+    and @rooms.at(name).members[running.turn].client == client
+}
+
+test "however far behind a client is, others can't end its connection, and unseat it only for time"
+    with Random = FakeRandom {} {
+  is_skilled = each(true, false)
+  var hall = full_hall(), longest_backlog = 0
+  for _ in 0..5000 {
+    step = hall.choose_step(is_skilled)
+    before = copy hall
+    hall.apply(step)
+    for client in before.clients.keys() {
+      if step is :command(actor, _) | :reconnect(actor) and actor == client { continue }
+      row = hall.clients.at(client)
+      is_timed_out = step is :command(_, :timeout) and before.has_turn(client)
+      expect not row.outbox.is_last
+      expect row.room == before.clients.at(client).room or is_timed_out
+      longest_backlog = max(longest_backlog, row.outbox.text.size)
+    }
+  }
+
+  // Nobody read anything, so the backlogs did reach their limit.
+  expect 31 * 1024 < longest_backlog <= 32 * 1024
 }
 
 test "32 KB may wait for a client, and after that it's told only goodbye" {
