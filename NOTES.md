@@ -44,5 +44,6 @@ want changed.
 - Names of players and tables are 1 to 16 ASCII letters or digits, and are shown in lower case. A
   player's name only has to be unique at their table.
 - `tables` lists the first 20 by name, full ones included, and counts the rest.
-- A client is disconnected after an hour without typing, for a line of over 256 bytes, or when 32 KB
-  of messages are waiting for it.
+- A client is disconnected after an hour without typing, for a line of over 256 bytes, or once its
+  connection has been full for a minute with nothing read.
+- When over 32 KB of messages would be waiting for a client, it skips to the latest, and is told so.

@@ -8,7 +8,8 @@ import ./game
 import ./room { ClientId, Message, Refusal, Room }
 import ./wording
 
-pub const max_outbox_size = 32 << 10  // A client that falls further behind is disconnected.
+pub const max_outbox_size = 32 << 10  // A client that falls further behind skips ahead.
+const skipped = "You fell behind, and missed some news. Type look to see the table.\n"
 const max_listed = 20
 const output_added = tasks.Notify.new()
 
@@ -52,11 +53,12 @@ pub fn Hall.take_outbox(edit self, client: ClientId) -> Outbox {
   replace(edit @clients.at_to_edit(client).outbox, Outbox {})
 }
 
+// Others decide how much news there is, so a backlog costs a client old news, and never its seat.
 pub fn Hall.tell(edit self, edit tx: Tx, client: ClientId, text: Str) {
   edit outbox = @clients.at_to_edit(client).outbox
   if outbox.is_last { return }
-  outbox.is_last = outbox.text.size + text.size > max_outbox_size
-  outbox.text.add(if outbox.is_last { "You fell too far behind. Goodbye.\n" } else { text })
+  if outbox.text.size + text.size > max_outbox_size { outbox.text = skipped }
+  outbox.text.add(text)
   tx.wake_all(output_signal(client))
 }
 

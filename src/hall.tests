@@ -232,12 +232,15 @@ test "however far behind a client is, others can't end its connection, and unsea
   expect 31 * 1024 < longest_backlog <= 32 * 1024
 }
 
-test "32 KB may wait for a client, and after that it's told only goodbye" {
+test "32 KB may wait for a client, and after that it skips to the latest news" {
   var hall = Hall {}, tx = Tx.for_test()
   client = hall.connect()
   _ = hall.take_outbox(client)
   backlog = "x".repeat(32 * 1024)
+  hall.tell(edit tx, client, backlog)
+  expect hall.take_outbox(client) == Outbox { text: backlog }
+
   for text in [backlog, "y", "z"] { hall.tell(edit tx, client, text) }
   expect hall.take_outbox(client)
-    == Outbox { text: "{backlog}You fell too far behind. Goodbye.\n", is_last: true }
+    == Outbox { text: "You fell behind, and missed some news. Type look to see the table.\nyz" }
 }

@@ -231,16 +231,18 @@ test "tables lists the first twenty by name, full ones included" with scenarios 
   })
 }
 
-test "a client that stops reading holds nobody up, and is dropped" with scenarios {
+test "a client that stops reading holds nobody up, and is dropped after a minute" with scenarios {
   with_server(() => {
     _ = send("deaf", "join deaf\n")
     for _ in 0..15 {
       expect send("bob", "join bob\nleave\n".repeat(200)).count("bob leaves the table") == 200
     }
 
-    backlog = write_bytes("deaf", "", 1s)
-    expect backlog.bytes().ends_with("You fell too far behind. Goodbye.\n") and backlog.is_closed()
+    wait(55s)
+    expect send("bob", "tables\n") == "Table main: deaf.\n"
+    wait(10s)
     expect send("bob", "tables\n").starts_with("No table is waiting")
+    expect write_bytes("deaf", "", 1s).is_closed()
   })
 }
 
@@ -248,7 +250,8 @@ test "a stranger who floods a table can't cost a slow reader their seat" with sc
   with_server(() => {
     seat(["ann"])
     for _ in 0..15 { _ = send("bob", "join bob\nleave\n".repeat(200)) }
-    expect not write_bytes("ann", "", 1s).is_closed()
+    backlog = write_bytes("ann", "", 1s)
+    expect not backlog.is_closed() and backlog.bytes().contains("\nYou fell behind, and missed")
     expect send("bob", "join ann\n") == "Someone at that table has that name.\n"
     expect send("ann", "look\n") == "Table main: ann.\n"
   })
