@@ -1,7 +1,7 @@
 // These tests run the real main on a simulated network and clock.
 import tasks
 import server/scenarios { checkpoint, close, send_sigterm, wait, write_bytes }
-import ./chords
+import ./chords { Note }
 import ./helpers
 import ./wording
 
@@ -133,6 +133,38 @@ test "a game is played to its end, from only what the players are shown" with sc
     expect seen.contains("That was the last card.")
     _ = receive("ann")
     expect send("ann", "start\n").contains("bob to rise from C E G.")
+  })
+}
+
+fn notes_between(text: Str, start: Str, end: Str) -> List<Note> {
+  rest = text.cut_text(start).1 else panic("the text has that part")
+  helpers.notes_of(rest.cut_text(end).0)
+}
+
+test "an onlooker can't tell from the beaten chords which cards will be drawn" with scenarios {
+  with_server(() => {
+    names: List<Str> = ["a", "b", "c", "d", "e", "f"]
+    seat(names)
+    _ = send("a", "start\n")
+
+    // The players beat five chords, and then pass until the stock runs out.
+    var beaten = List<Note>(), drawn = List<Note>(), rises = 0
+    for move in 0..100 {
+      name = names[move % 6]
+      _ = receive(name)
+      view = send(name, "look\n")
+      if not view.contains("Your turn") { continue }
+      news = send(name, if rises < 5 { choose_move(view) } else { "pass\n" })
+      if news.contains("the chord rose") {
+        beaten += notes_between(news, "From ", " to ")
+        rises += 1
+      } else {
+        drawn += notes_between(news, "You drew ", ".")
+      }
+    }
+
+    expect drawn.size == 33 + beaten.size and rises == 5
+    expect drawn[33..].sorted() != beaten.sorted()
   })
 }
 
