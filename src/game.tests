@@ -58,6 +58,75 @@ test "a note is as likely to be at one place in the deck as at any other"
   expect 1000.0 < chi_squared < 1550.0
 }
 
+type Action = play(Chord) | pass | leave(Size)
+
+// Returns the cards that the action drew.
+fn Game.act(edit self, action: Action) -> List<Note> {
+  match action {
+    :play(choice) => @play(@mover(), choice).drawn
+    :pass => @pass(@mover())
+    :leave(at) => {
+      @leave(at)
+      []
+    }
+  }
+}
+
+fn random_cards(count: Size) -> List<Note> { List.filled_by(count, _ => Random.below(circle)) }
+
+// Picks up to five actions. They use only the cards first held, so they're legal whatever is drawn.
+fn random_actions(take game: Game) -> List<Action> {
+  var held = game.seats.map(seat => seat.hand), actions = List<Action>()
+  for _ in 0..=Random.below(5) {
+    if game.is_over() { break }
+    var action = Action.pass
+    if Random.below(4) == 0 {
+      at = Random.below(held.size)
+      held.remove(at)
+      action = :leave(at)
+    } else if helpers.rising_chord(game.top, held[game.turn]) is some(choice) {
+      remove_cards(edit held[game.turn], choice.notes)
+      action = :play(choice)
+    }
+
+    _ = game.act(action)
+    actions.push(action)
+  }
+
+  actions
+}
+
+test "someone who knows every hand and move can't tell one place in the stock from another"
+    with Random = FakeRandom {} {
+  replays = 300
+  var short_refills = 0
+  for _ in 0..80 {
+    cards = List.filled_by(4, _ => chords.spell(random_cards(4 + Random.below(4))))
+    hands = cards.map(hand => hand[..])
+    stock = "B ".repeat(1 + Random.below(3))
+    actions = random_actions(game_with(hands, stock))
+
+    // The cards that the last action drew were in the stock too, so they have places.
+    var outcomes = List<List<Note>>()
+    for _ in 0..replays {
+      var game = game_with(hands, stock), drawn = List<Note>()
+      for action in actions { drawn = game.act(action) }
+      outcomes.push(game.stock + drawn)
+      if actions.size == 1 and drawn.size > stock.count("B") { short_refills += 1 }
+    }
+
+    // By chance, a place's count is off by 9 or so. A card with a known place is off by up to 300.
+    places = outcomes[0].size
+    for note in 0..circle {
+      counts = List.filled_by(places, at => outcomes.count(outcome => outcome[at] == note))
+      expect counts.all(count => (count - counts.sum() / places).abs() < 45)
+    }
+  }
+
+  // Some refills did need more cards than the stock had before the beaten chord joined it.
+  expect short_refills > 0
+}
+
 test "a rising chord is shed, and the beaten one goes under the stock" {
   var game = game_with(["C C D F F A", "D E F"])
   expect game.play("a", chord("C F A")).drawn == []
