@@ -29,8 +29,8 @@ want changed.
    three minutes.
 
 ## Other rules
-- The pack has ten cards of each note. Beaten chords, and the hand of a player who leaves, go under
-  the stock.
+- The pack has ten cards of each note. Beaten chords, and the hand of a player who leaves, are
+  shuffled into the stock, so they can be drawn again at once.
 - If the stock runs out, the game ends, and all who have the fewest cards win.
 - Steps beyond a lap count toward the next. A fall or a hover doesn't move the climb.
 - A move that's out of turn, misspelled or not in the hand is refused, and costs nothing.

@@ -79,8 +79,10 @@ Tables
 - They cover calls that return. That any two chords do get a verdict is tested, for all 511,225 pairs.
 - The proof of secret hands is about one table, and the methods of Room that src/lemmas/secrecy.stet
   lists. That the hall passes each message to its own client, and adds no secret, is tested: two halls
-  with different hidden cards take 9,000 random steps, and must tell a client the same. Nothing checks
-  how long a reply takes. A leaver's cards go under the stock, so a long game can draw them.
+  with different hidden cards take 12,000 random steps, and must tell a client the same. Nothing checks
+  how long a reply takes.
+- Beaten chords and a leaver's cards are shuffled into the stock. That nobody can tell where they
+  went is tested. Everyone saw the chords, so a player who counts cards still learns the odds.
 - That a connection never takes a second seat at a table is checked at run time.
 
 These are only tested too: reading commands and wording replies, including the names of the winners
@@ -89,7 +91,7 @@ time; matching a socket to its client and its table, and that it hears from no o
 the next game; the list of tables; and slow, quiet or lost connections.
 
 ## Where things are
-In src/, chords and ear judge chords. game has the rules of play, room is one table, and hall is all
-that connections share. commands reads lines, wording writes them, and talk runs a connection. The
-longer proofs are in src/lemmas/. test/play.py plays 40 games at once against the built server.
-NOTES.md has the readings of the spec, and the smaller rules.
+In src/, chords and ear judge chords. game has the rules of play, and shuffler puts cards back in the
+stock. room is one table, and hall is all that connections share. commands reads lines, wording writes
+them, and talk runs a connection. The longer proofs are in src/lemmas/. test/play.py plays 40 games at
+once against the built server. NOTES.md has the readings of the spec, and the smaller rules.

@@ -1,7 +1,8 @@
-// The rules of one game, from the deal to the win. It's all decided by the deck and the moves.
+// The rules of one game, from the deal to the win. The deck, the shuffler and the moves decide it.
 import random
 import ./chords { Chord, Note, circle }
 import ./ear { Hearing }
+import ./shuffler { Shuffler }
 
 pub const min_players = 2
 pub const max_players = 6
@@ -18,6 +19,7 @@ pub type Game {
   pub readonly top: Chord,                          // the chord to rise from
   pub readonly stock: List<Note>,                   // drawn from the end
   pub readonly climb: Int where 0 <= it < lap = 0,  // the steps risen so far in this lap
+  shuffler: Shuffler,                               // puts cards back in the stock
 } where turn < seats.size
   // No card is ever lost or made up.
   claim every method {
@@ -113,7 +115,7 @@ pub fn shuffled_deck() -> List<Note> {
   deck
 }
 
-pub fn Game.deal(names: [Text], take deck: List<Note>) -> Game {
+pub fn Game.deal(names: [Text], take deck: List<Note>, take shuffler: Shuffler) -> Game {
   require min_players <= names.size <= max_players, deck.size > names.size * hand_size
   claim if is_full_deck(old deck) {
     every note: Note { result.copies_of(note) == 10 }
@@ -134,7 +136,8 @@ pub fn Game.deal(names: [Text], take deck: List<Note>) -> Game {
     seats.push(Seat { name, hand: deck.split_off(deck.size - hand_size) })
   }
 
-  Game { seats, turn: 0, top: Chord.of(opening) else panic("C E G is a chord"), stock: deck }
+  top = Chord.of(opening) else panic("C E G is a chord")
+  Game { seats, turn: 0, top, stock: deck, shuffler }
 }
 
 pub fn Game.mover(self) -> Text { @seats[@turn].name }
@@ -221,11 +224,11 @@ pub fn Game.play(edit self, player: Str, chord: Chord) -> Outcome fails Refusal 
   }
 
   // After a rise, only a player with one or two cards left draws, and only back up to three. The
-  // beaten chord goes under the stock.
+  // beaten chord joins the stock first.
   spec left = (old @seats[@turn].hand).size - chord.notes.size
   claim if succeeds and ear.rises(old @top, chord) {
     result.drawn.size == (if left == 1 or left == 2 { 3 - left } else { 0 })
-      and @stock + result.drawn == (old @top).notes + old @stock
+      and @stock.size + result.drawn.size == (old @top).notes.size + (old @stock).size
   }
 
   // What's left of the hand depends on no other cards, which lemmas/secrecy relies on.
@@ -292,16 +295,16 @@ pub fn Game.pass(edit self, player: Str) -> List<Note> fails Refusal {
   drawn
 }
 
-// The player's cards go under the stock, and the others play on.
+// The player's cards are shuffled into the stock, and the others play on.
 pub fn Game.leave(edit self, at: Size) {
   require at < @seats.size, @seats.size >= min_players
   claim @seats == (old @seats).without(at) and @top == old @top and @climb == old @climb
   claim if at != old @turn { @seats[@turn] == old @seats[@turn] }
   claim if at == old @turn { @seats[@turn] == (old @seats)[(at + 1) % (old @seats).size] }
-  claim @stock == old @seats[at].hand + old @stock
+  claim @stock.size == (old @seats[at].hand).size + (old @stock).size
 
   @turn = if at < @turn { @turn - 1 } else if @turn == @seats.size - 1 { 0 } else { @turn }
-  @stock = @seats.remove(at).hand + @stock
+  @shuffler.mix_in(edit @stock, @seats.remove(at).hand)
 }
 
 fn Game.check_turn(self, player: Str) fails Refusal {
@@ -309,10 +312,10 @@ fn Game.check_turn(self, player: Str) fails Refusal {
   if player != @mover() { fail Refusal.not_your_turn }
 }
 
-// The chord that's beaten goes under the stock.
+// The chord that's beaten is shuffled into the stock.
 fn Game.lay(edit self, chord: Chord) {
   remove_cards(edit @seats[@turn].hand, chord.notes)
-  @stock = @top.notes + @stock
+  @shuffler.mix_in(edit @stock, @top.notes)
   @top = chord
 }
 

@@ -5,14 +5,15 @@ import ./helpers { chord, notes_of }
 pub fn game_with(hands: [Str], stock: Str = "B A# A G#", climb: Int = 0) -> Game {
   seats =
     List.filled_by(hands.size, i => Seat { name: "abcdef"[i..i + 1], hand: notes_of(hands[i]) })
-  Game { seats, turn: 0, top: chord("C E G"), stock: notes_of(stock), climb }
+  Game { seats, turn: 0, top: chord("C E G"), stock: notes_of(stock), climb, shuffler: Shuffler() }
 }
 
-// The same game with other cards in the stock, and in each hand but the viewer's. It keeps the top
-// `drawn` cards of the stock, and which of the `shown` notes each hand has.
+// The same game with other cards in the stock, and in each hand but the viewer's. It keeps what
+// decides the next `drawn` cards, and which of the `shown` notes each hand has.
 pub fn with_other_secrets(game: Game, viewer: Int?, shown: [Note], drawn: Size) -> Game {
   unshown = helpers.every_note.filter(note => not shown.has(note))
   var other = copy game
+  if drawn == 0 { other.shuffler = Shuffler() }
   for at in 0..max(other.stock.size - drawn, 0) { other.stock[at] = Random.below(circle) }
   for at, edit seat in other.seats {
     for edit card in seat.hand {
@@ -23,6 +24,8 @@ pub fn with_other_secrets(game: Game, viewer: Int?, shown: [Note], drawn: Size) 
   other
 }
 
+pub fn change_next_card(edit game: Game, note: Note) { game.stock[game.stock.size - 1] = note }
+
 fn Game.hand(self, at: Int) -> Text { chords.spell(@seats[at].hand.sorted()) }
 
 fn Game.all_cards(self) -> List<Note> {
@@ -31,7 +34,7 @@ fn Game.all_cards(self) -> List<Note> {
 
 test "a deal shares out a full pack" {
   players = each(min_players..=max_players)
-  game = Game.deal(List.filled_by(players, i => "player{i}"), shuffled_deck())
+  game = Game.deal(List.filled_by(players, i => "player{i}"), shuffled_deck(), Shuffler())
   expect game.seats.size == players and game.seats.all(seat => seat.hand.size == 14)
   expect game.all_cards().map(note => Int(note)) == List.filled_by(120, i => i / 10)
   expect not game.is_over()
@@ -110,9 +113,13 @@ test "someone who knows every hand and move can't tell one place in the stock fr
     var outcomes = List<List<Note>>()
     for _ in 0..replays {
       var game = game_with(hands, stock), drawn = List<Note>()
-      for action in actions { drawn = game.act(action) }
+      for action in actions {
+        stock_size = game.stock.size
+        drawn = game.act(action)
+        if drawn.size > stock_size { short_refills += 1 }
+      }
+
       outcomes.push(game.stock + drawn)
-      if actions.size == 1 and drawn.size > stock.count("B") { short_refills += 1 }
     }
 
     // By chance, a place's count is off by 9 or so. A card with a known place is off by up to 300.
@@ -127,11 +134,11 @@ test "someone who knows every hand and move can't tell one place in the stock fr
   expect short_refills > 0
 }
 
-test "a rising chord is shed, and the beaten one goes under the stock" {
+test "a rising chord is shed, and the beaten one joins the stock" {
   var game = game_with(["C C D F F A", "D E F"])
   expect game.play("a", chord("C F A")).drawn == []
   expect game.hand(0) == "C D F" and game.top == chord("C F A") and game.mover() == "b"
-  expect game.stock == notes_of("C E G B A# A G#")
+  expect game.stock.sorted() == notes_of("C E G G# A A# B")
 }
 
 test "a fall costs two cards, and a hover or a pass costs one" {
@@ -218,7 +225,7 @@ test "when a player leaves, the turn stays put, or moves on if it was theirs" {
 }
 
 test "players who rise whenever they can finish the game, with every card accounted for" {
-  var game = Game.deal(List.filled_by(each(2..=6), i => "player{i}"), shuffled_deck())
+  var game = Game.deal(List.filled_by(each(2..=6), i => "player{i}"), shuffled_deck(), Shuffler())
   cards = game.all_cards()
   for _ in 0..200 {
     if game.is_over() { break }

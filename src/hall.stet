@@ -6,6 +6,7 @@ import ./commands { Command }
 import ./ear
 import ./game
 import ./room { ClientId, Message, Refusal, Room }
+import ./shuffler { Shuffler }
 import ./wording
 
 pub const max_outbox_size = 32 << 10  // A client that falls further behind skips ahead.
@@ -80,7 +81,8 @@ pub fn Hall.run(edit self, edit tx: Tx, client: ClientId, command: Command) {
       @tell(edit tx, client, wording.comparison(before, after, ear.hear(before, after)))
     }
     :join(name, room_name) => @seat(edit tx, client, name, room_name)
-    :start => @act(edit tx, client, (edit room) => room.start(game.shuffled_deck(), now))
+    :start =>
+      @act(edit tx, client, (edit room) => room.start(game.shuffled_deck(), Shuffler(), now))
     :play(chord) => @act(edit tx, client, (edit room) => room.play(client, chord, now))
     :pass => @act(edit tx, client, (edit room) => room.pass(client, now))
     :look => @tell(edit tx, client, @rooms.at(@room_of(client)).look(client))

@@ -20,11 +20,11 @@ fn chord_from(notes: [Note]) -> Chord? {
 }
 
 // Mostly, whoever has the turn moves. If they aren't `skilled`, they tend to empty the stock.
-fn Hall.choose_step(self, is_skilled: Bool) -> Step {
+fn Hall.choose_step(self, is_skilled: Bool, moves_in_ten: Int = 7) -> Step {
   client = pick(@clients.keys().sorted())
   if @clients.at(client).room is some(name)
       and game_in(@rooms.at(name)) is some(running)
-      and Random.below(10) < 7 {
+      and Random.below(10) < moves_in_ten {
     mover = @rooms.at(name).members[running.turn].client
     hand = running.seats[running.turn].hand
     choice = if is_skilled { helpers.rising_chord(running.top, hand) } else { chord_from(hand) }
@@ -93,11 +93,11 @@ fn without_hand(view: Str) -> Text {
 }
 
 // Runs two halls that differ in all that a viewer may not see, and returns what the viewer is sent.
-fn compare_worlds(steps: Int, is_skilled: Bool) -> Text {
+fn compare_worlds(steps: Int, is_skilled: Bool, moves_in_ten: Int = 7) -> Text {
   var real = full_hall(), other = full_hall(), transcript = ""
   for _ in 0..steps {
     viewer = real.clients.keys().min() else panic("there are six clients")
-    step = real.choose_step(is_skilled)
+    step = real.choose_step(is_skilled, moves_in_ten)
     other.copy_games_with_other_secrets(real, viewer, step)
     seen = real.take_step(step).get(viewer) else ""
     seen_in_other = other.take_step(step).get(viewer) else ""
@@ -116,7 +116,9 @@ fn compare_worlds(steps: Int, is_skilled: Bool) -> Text {
 
 test "nothing that a client is sent depends on the stock's cards, or on another's hand"
     with Random = FakeRandom {} {
-  transcript = compare_worlds(3000, is_skilled: true) + compare_worlds(6000, is_skilled: false)
+  transcript = compare_worlds(3000, is_skilled: true)
+    + compare_worlds(6000, is_skilled: false)
+    + compare_worlds(3000, is_skilled: false, moves_in_ten: 10)  // Nobody leaves these games early.
 
   // The viewer did get to hear of each of these.
   phrases: List<Str> = [

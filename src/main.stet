@@ -11,9 +11,9 @@ import ./hall { Shared }
 import ./talk
 
 // Every game is dealt from a full deck, which was shuffled for that command.
-claim before game.Game.deal(_, deck) { game.is_full_deck(deck) }
+claim before game.Game.deal(_, deck, _) { game.is_full_deck(deck) }
 
-claim before game.Game.deal(_, deck) inside hall.Hall.run {
+claim before game.Game.deal(_, deck, _) inside hall.Hall.run {
   last game.shuffled_deck returned shuffled and shuffled == deck
 }
 

@@ -3,6 +3,7 @@ part lemmas/secrecy
 
 import ./chords { Chord, Note }
 import ./game { Game, max_players, min_players }
+import ./shuffler { Shuffler }
 import ./wording
 
 const thinking_time = 3m
@@ -146,14 +147,19 @@ pub fn Room.leave(edit self, client: ClientId, now: MonotonicTime) -> List<Messa
   messages
 }
 
-pub fn Room.start(edit self, take deck: List<Note>, now: MonotonicTime) -> List<Message> {
+pub fn Room.start(
+  edit self,
+  take deck: List<Note>,
+  take shuffler: Shuffler,
+  now: MonotonicTime,
+) -> List<Message> {
   claim succeeds == (old @running is none and (old @members).size >= 2)
   claim if succeeds { @is_playing() and @members == old @members } else { self == old self }
   claim if succeeds { @turn_began == now }
 
   if @is_playing() { fail Refusal.in_play }
   if @members.size < min_players { fail Refusal.too_few }
-  dealt = Game.deal(@members.map(member => member.name), deck)
+  dealt = Game.deal(@members.map(member => member.name), deck, shuffler)
   @running = dealt
   @has_leader_left = false
   @turn_began = now

@@ -1,4 +1,4 @@
-import ./game { game_with }
+import ./game { change_next_card, game_with }
 import ./helpers { chord, notes_of }
 
 const ann = 1
@@ -17,11 +17,17 @@ pub fn replace_game(edit room: Room, running: Game) { room.running = running }
 fn deal(edit room: Room, hands: (Str, Str), stock: Str) -> List<Message> {
   _ = room.join(ann, "ann")
   _ = room.join(bob, "bob")
-  room.start(notes_of("{stock} {hands.1} {hands.0}"), now())
+  room.start(notes_of("{stock} {hands.1} {hands.0}"), Shuffler(), now())
 }
 
 fn heard_by(client: ClientId, messages: [Message]) -> Text {
   messages.filter(message => message.to == client).map(message => message.text).join("")
+}
+
+// The cards that were last added to this seat's hand.
+fn Room.newest_cards(self, seat: Size, count: Size) -> Text {
+  running = @running else panic("a game is running")
+  chords.spell(running.seats[seat].hand.last_items(count))
 }
 
 test "a player sees their hand below the table's chord, and then each pairing" {
@@ -45,12 +51,13 @@ test "a player sees their hand below the table's chord, and then each pairing" {
       Lap [###.........] 3/12  Stock 7  Cards: ann 11, bob 14
 
     """
-  expect heard_by(bob, room.play(bob, chord("B E G#"), now())) == """
+  messages = room.play(bob, chord("B E G#"), now())
+  expect heard_by(bob, messages) == """
     bob plays E G# B.
     From C F A to E G# B, the chord fell.
       C>B -1, F>E -1, A>G# -1  (moves 3, net -3)
     bob takes it back, and draws 2 cards.
-    You drew E F.
+    You drew {room.newest_cards(1, 2)}.
 
     ann to rise from C F A.
       Lap [###.........] 3/12  Stock 5  Cards: ann 11, bob 16
@@ -85,12 +92,12 @@ fn room_with(running: Game) -> Room {
 }
 
 test "the table is told of a refill, and only its player of the cards" {
-  (hand, count, cards) = each(("C F A D", "2 cards", "A G#"), ("C F A D D", "1 card", "G#"))
+  (hand, count, drawn) = each(("C F A D", "2 cards", 2), ("C F A D D", "1 card", 1))
   (climb, lap) = each((0, ""), (9, "*** a completes a full lap! ***\n"))
   var room = room_with(game_with([hand, "D E F"], climb: climb))
   messages = room.play(0, chord("C F A"), now())
   news = "(moves 3, net +3)\n{lap}a has too few for a chord, and draws {count}.\n"
-  expect heard_by(0, messages).contains("{news}You drew {cards}.\n\n")
+  expect heard_by(0, messages).contains("{news}You drew {room.newest_cards(0, drawn)}.\n\n")
   expect heard_by(1, messages).contains("{news}\n")
 }
 
@@ -136,7 +143,7 @@ test "the three minutes start again when the turn's holder leaves, and not when 
   began = now()
   var room = Room("main")
   for client in 0..4 { _ = room.join(client, "player{client}") }
-  _ = room.start(game.shuffled_deck(), began - 1h)
+  _ = room.start(game.shuffled_deck(), Shuffler(), began - 1h)
   for client in 0..4 + turn { _ = room.pass(client % 4, began) }
   _ = room.leave(leaver, began + 2m)
 
@@ -148,7 +155,7 @@ test "the three minutes start again when the turn's holder leaves, and not when 
 
 // Deals a game, has these players leave it, and has the others pass until it's over.
 fn pass_out_a_game(edit room: Room, leavers: [ClientId]) {
-  _ = room.start(game.shuffled_deck(), now())
+  _ = room.start(game.shuffled_deck(), Shuffler(), now())
   for leaver in leavers { _ = room.leave(leaver, now()) }
   while room.running is some(running) { _ = room.pass(room.members[running.turn].client, now()) }
 }
@@ -163,14 +170,15 @@ test "the lead moves on one seat after each game, even if its leader has left" {
   expect room.summary() == "Table main: {third}.\n"
 }
 
-// Ann rises, hovers, falls and passes. Bob draws only the Gs.
+// Ann rises, hovers, falls and passes. Bob draws only Gs.
 fn bobs_transcript(hidden: [Note; 16]) -> Text {
   hand = "C F A A F# G# B E {chords.spell(hidden[..6])}"
-  stock = "{chords.spell(hidden[6..12])} {chords.name(hidden[12])} G {chords.spell(hidden[13..15])} G {chords.name(hidden[15])} G"
+  stock = chords.spell(hidden[6..])
   var room = Room("main")
   var messages = deal(edit room, (hand, bobs_hand), stock)
   for choice in ["C F A", "B F# A", "B E G#"] {
     messages += room.play(ann, chord(choice), now())
+    if edit room.running is some(running) { change_next_card(edit running, 7) }
     messages += room.pass(bob, now())
   }
 

@@ -5,7 +5,7 @@
 // game after game. A new pub method of Room needs a function here.
 part of room
 
-// The rooms may differ in the cards of the stock, and of every hand but the viewer's.
+// The rooms may differ in their shufflers, their stocks' cards, and every hand but the viewer's.
 spec fn look_alike(a: Room, b: Room, viewer: ClientId) -> Bool {
   Room { ..a, running: none } == Room { ..b, running: none }
     and a.is_playing() == b.is_playing()
@@ -117,6 +117,8 @@ pub fn dealing_hides(
   viewer: ClientId,
   deck_a: List<Note>,
   deck_b: List<Note>,
+  shuffler_a: Shuffler,
+  shuffler_b: Shuffler,
   now: MonotonicTime,
 ) -> ProofOnly<Bool> fails nothing {
   proved require look_alike(a, b, viewer) and deck_a.size == deck_b.size
@@ -124,7 +126,7 @@ pub fn dealing_hides(
 
   if not a.is_playing() and a.members.size >= 2 {
     names = a.members.map(member => member.name)
-    (x, y) = (Game.deal(names, deck_a), Game.deal(names, deck_b))
+    (x, y) = (Game.deal(names, deck_a, shuffler_a), Game.deal(names, deck_b, shuffler_b))
     if a.members.find_where(member => member.client == viewer) is some(at)
         and x.seats[at].hand != y.seats[at].hand {
       return proof_only(true)
@@ -134,8 +136,8 @@ pub fn dealing_hides(
     proof wording_hides(x, y)
   }
 
-  first = reply(() => a.start(deck_a, now))
-  second = reply(() => b.start(deck_b, now))
+  first = reply(() => a.start(deck_a, shuffler_a, now))
+  second = reply(() => b.start(deck_b, shuffler_b, now))
   proof_only(replies_alike(first, second, viewer) and look_alike(a, b, viewer))
 }
 
