@@ -92,23 +92,29 @@ fn without_hand(view: Str) -> Text {
     .join("\n")
 }
 
-// Runs two halls that differ in all that a viewer may not see, and returns what the viewer is sent.
+// Takes a step in two halls that differ in all that a viewer may not see, and returns what the
+// viewer is sent.
+fn compare_step(edit real: Hall, edit other: Hall, viewer: ClientId, step: Step) -> Text {
+  other.copy_games_with_other_secrets(real, viewer, step)
+  seen = real.take_step(step).get(viewer) else ""
+  seen_in_other = other.take_step(step).get(viewer) else ""
+  if step is :command(_, :start) {
+    // Each hall shuffles for itself, so the viewer is dealt other cards too.
+    expect without_hand(seen) == without_hand(seen_in_other)
+  } else {
+    expect seen == seen_in_other
+  }
+
+  seen
+}
+
+// Returns all that a viewer is sent over a run of random steps.
 fn compare_worlds(steps: Int, is_skilled: Bool, moves_in_ten: Int = 7) -> Text {
   var real = full_hall(), other = full_hall(), transcript = ""
   for _ in 0..steps {
     viewer = real.clients.keys().min() else panic("there are six clients")
     step = real.choose_step(is_skilled, moves_in_ten)
-    other.copy_games_with_other_secrets(real, viewer, step)
-    seen = real.take_step(step).get(viewer) else ""
-    seen_in_other = other.take_step(step).get(viewer) else ""
-    if step is :command(_, :start) {
-      // Each hall shuffles for itself, so the viewer is dealt other cards too.
-      expect without_hand(seen) == without_hand(seen_in_other)
-    } else {
-      expect seen == seen_in_other
-    }
-
-    transcript.add(seen)
+    transcript.add(compare_step(edit real, edit other, viewer, step))
   }
 
   transcript
@@ -143,6 +149,25 @@ test "nothing that a client is sent depends on the stock's cards, or on another'
     "No table is waiting",
   ]
   expect phrases.filter(phrase => not transcript.contains(phrase)) == []
+}
+
+// The command is generated from its type, so this tries a new one without being told of it.
+test "no command, from anyone, tells anyone of a hidden card" (command: Command)
+    with Random = FakeRandom {} {
+  // Three clients are in a game, two are waiting at another table, and one has no seat.
+  var hall = full_hall()
+  for client in 1..=5 {
+    _ = hall.take_step(:command(client, :join("p{client}", if client <= 3 { "x" } else { "y" })))
+  }
+
+  _ = hall.take_step(:command(1, :start))
+  _ = hall.take_step(:wait)
+  for actor in 1..=6 {
+    for viewer in 1..=6 {
+      var real = copy hall, other = copy hall
+      _ = compare_step(edit real, edit other, viewer, :command(actor, command))
+    }
+  }
 }
 
 // The cards in the hand rows of a view.
