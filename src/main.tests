@@ -191,6 +191,33 @@ test "each command is refused at the wrong time" with scenarios {
   })
 }
 
+test "a refusal, which can tell of a hand, is heard by its own player alone" with scenarios {
+  with_server(() => {
+    connect(["cy"])
+    seat(["ann", "bob"])
+
+    // Nearly every deal leaves ann without some note. Bob sits down again if this one doesn't.
+    var missing = List<Note>()
+    loop {
+      hand = send("ann", "start\n").cut_text("  hand ").1 else panic("ann is dealt a hand")
+      held = helpers.notes_of(hand.replace(".", ""))
+      missing = helpers.every_note.filter(note => not held.has(note))
+      if not missing.is_empty() { break }
+      _ = send("bob", "leave\njoin bob\n")
+      _ = receive("ann")
+    }
+
+    _ = receive("bob")
+    unheld = chords.spell([missing[0], chords.turn(missing[0], 1), chords.turn(missing[0], 2)])
+    expect send("ann", "{unheld}\n").starts_with("You don't hold")
+    for line in ["C C E", "C E H", "dance", "start", "timeout", "compare C E G to C F A"] {
+      expect send("ann", "{line}\n").lines().size == 1
+    }
+
+    expect receive("bob") == "" and receive("cy") == ""
+  })
+}
+
 test "when players act at once, there's one deal, and a turn is taken once" with scenarios {
   with_server(() => {
     names: List<Str> = ["ann", "bob", "cy"]
