@@ -15,6 +15,16 @@ want changed.
   brings the total to twelve completes the lap, and plays again. If the closest pairings rise by
   different amounts, the smallest counts.
 - **What if one or two cards are left, too few for a chord?** The player draws back up to three.
+- **Do beaten chords come back?** Yes, they're shuffled into the stock. They could instead wait in a
+  discard pile until the stock runs out, or leave the game.
+- **Should a table be able to keep strangers out?** It can't. Anyone may sit at a waiting table, type
+  `start` before the rest arrive, or fill its screens by coming and going. A table could instead have
+  a host, or a password.
+- **Does it matter that a second connection can `compare` during a game?** It's allowed, since there
+  are no accounts. To stop it, `compare` would have to go.
+- **How many players must one server hold?** There's no limit but the machine's, and `tables` sorts
+  every waiting table. If 10,000 clients each open a table and all ask at once, everyone waits about
+  four seconds. A limit for each address would curb that, but would also hit a shared network.
 
 ## Rules that must always hold
 1. My chord rises only if every closest pairing moves upward overall. A tie between directions hovers.

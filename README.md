@@ -79,8 +79,10 @@ Tables
 - They cover calls that return. That any two chords do get a verdict is tested, for all 511,225 pairs.
 - The proof of secret hands is about one table, and the methods of Room that src/lemmas/secrecy.stet
   lists. That the hall passes each message to its own client, and adds no secret, is tested: two halls
-  with different hidden cards take 12,000 random steps, and must tell a client the same. Nothing checks
-  how long a reply takes.
+  with different hidden cards take 12,000 random steps and every kind of command, and must tell a
+  client the same. Nothing checks how long a reply takes.
+- The proofs about seats cover commands. That nobody can unseat you by getting your connection
+  dropped, as with a flood of news, is tested. If you read nothing at all for a minute, a flood can.
 - Beaten chords and a leaver's cards are shuffled into the stock. That nobody can tell where they
   went is tested. Everyone saw the chords, so a player who counts cards still learns the odds.
 - That a connection never takes a second seat at a table is checked at run time.
