@@ -1,30 +1,7 @@
 # Notes
 
 ## Open questions about the spec
-SPEC.md is a short brief. These are the readings that the program takes, any of which the owner may
-want changed.
-
-- **How do three notes pair with four?** Nothing is left out. One note of the smaller chord is used
-  twice, so it splits in two, or two notes merge into it. Both moves count.
-- **Which way is a move of six, straight across the circle?** It's as short up as down, so it makes
-  two closest pairings, and the chord rises only if both do.
-- **What if one closest pairing goes up, and another goes nowhere?** It hovers, since not every
-  one moves upward. Falling mirrors rising, and all else is hovering.
-- **Can a chord hold a note twice?** No. Its three or four notes are all different.
-- **What is a full lap?** The players share one climb. Each rise adds its net steps, and whoever
-  brings the total to twelve completes the lap, and plays again. If the closest pairings rise by
-  different amounts, the smallest counts.
-- **What if one or two cards are left, too few for a chord?** The player draws back up to three.
-- **Do beaten chords come back?** Yes, they're shuffled into the stock. They could instead wait in a
-  discard pile until the stock runs out, or leave the game.
-- **Should a table be able to keep strangers out?** It can't. Anyone may sit at a waiting table, type
-  `start` before the rest arrive, or fill its screens by coming and going. A table could instead have
-  a host, or a password.
-- **Does it matter that a second connection can `compare` during a game?** It's allowed, since there
-  are no accounts. To stop it, `compare` would have to go.
-- **How many players must one server hold?** There's no limit but the machine's, and `tables` sorts
-  every waiting table. If 10,000 clients each open a table and all ask at once, everyone waits about
-  four seconds. A limit for each address would curb that, but would also hit a shared network.
+None.
 
 ## Rules that must always hold
 1. My chord rises only if every closest pairing moves upward overall. A tie between directions hovers.
@@ -37,22 +14,61 @@ want changed.
 8. The shuffle favors no order of the cards.
 9. My connection moves for my seat alone, and I'm unseated by another only after holding the turn for
    three minutes.
+10. A computer player never cheats. Its choice depends only on its own hand, what the whole table has
+    been told, and chance, and never on another's hand or the order of the stock.
+11. A computer player moves exactly once each time that the turn is its own, and at no other time, so
+    no game ever stalls on it.
+12. Every rule that holds for people holds with computer players at the table.
 
 ## Other rules
+Chords
+- A chord's three or four notes are all different.
+- When three notes pair with four, nothing is left out. One note of the smaller chord is used twice,
+  so it splits in two, or two notes merge into it. Both moves count.
+- A move of six, straight across the circle, is as short up as down. It makes two closest pairings,
+  and the chord rises only if both do.
+- If one closest pairing goes up and another goes nowhere, the chord hovers. Falling mirrors rising.
+- If the closest pairings differ in net movement, the lowest and the highest are both shown. In a
+  rise, the lowest is what's added to the climb.
+
+Games
 - The pack has ten cards of each note. Beaten chords, and the hand of a player who leaves, are
   shuffled into the stock, so they can be drawn again at once.
 - If the stock runs out, the game ends, and all who have the fewest cards win.
+- A player who is left with one or two cards, too few for a chord, draws back up to three.
+- The players share one climb. Whoever brings it to twelve completes a lap, and plays again.
 - Steps beyond a lap count toward the next. A fall or a hover doesn't move the climb.
 - A move that's out of turn, misspelled or not in the hand is refused, and costs nothing.
-- If the closest pairings differ in net movement, the lowest and the highest are both shown.
 - The first to sit down leads the first game, and the lead moves on one seat after each game. If
   the leader has left, it goes to the next player along.
-- Nobody can join a table during a game. A player who leaves or is disconnected can't come back into
-  that game, and if only one is left, they win.
+- Nobody can join a table during a game, and whoever tries is told how to start another. A player who
+  leaves or is disconnected can't come back into that game, and if only one is left, they win.
 - The three minutes for `timeout` start again with each move, including before a lap's extra turn,
   and when the player who holds the turn leaves.
-- Names of players and tables are 1 to 16 ASCII letters or digits, and are shown in lower case. A
-  player's name only has to be unique at their table.
+
+Computer players
+- Anyone seated may use `bot` and `dismiss`, but not during a game. `dismiss` never removes a person.
+- A computer player sits at the end of the table. Its name is its level, a hyphen, and the lowest
+  number from 1 that no computer player at that table has, whatever its level.
+- They count toward the two to six, show in `tables`, take the lead in their turn, and stay from game
+  to game. They never start a game, or take over a leaver's seat.
+- One moves between one and two seconds after the turn reaches it, and a lap's extra turn has its own
+  pause. Nothing that others type hurries or delays it.
+- `normal` plays one of the different rising chords that it holds, each as likely as another. `easy`
+  does so on heads, and on tails plays any of the different chords that it holds, each as likely as
+  another. With none to choose from, they pass.
+- `hard` plays only chords that rise, and sheds its last cards whenever it can. It wins at least 65%
+  of two-player games against `normal`, when they lead in turn.
+- When the last person at a table goes, in whatever way, the table closes at once, with its computer
+  players and any game. Its name is free again.
+- The welcome, `help` and the refusal to start alone all mention `bot`.
+
+Tables and connections
+- A table has no host or password. Anyone may sit at a waiting table, and anyone seated may `start`.
+- A player's second connection may `compare` during their game.
+- There's no limit on players or tables but the machine's, and none for each address.
+- Names of people and tables are 1 to 16 ASCII letters or digits, and are shown in lower case. A
+  person's name only has to be unique at their table.
 - `tables` lists the first 20 by name, full ones included, and counts the rest.
 - A client is disconnected after an hour without typing, for a line of over 256 bytes, or once its
   connection has been full for a minute with nothing read.
