@@ -1,0 +1,33 @@
+// How a computer player picks its move. It's given its own hand and the table's chord, and no more.
+import ./chords { Chord, Note, circle }
+import ./ear
+
+pub type Level = easy | normal
+
+const all_chords: List<Chord> = List.filled_by(1 << circle, bits => bits).filter_map(bits => {
+  Chord.of(List.filled_by(circle, note => Note(note)).filter(note => (bits >> note) & 1 == 1))
+})
+
+// Returns the chord to play, or none to pass.
+pub fn choose(level: Level, top: Chord, hand: [Note]) -> Chord? uses Random {
+  held = chords_in(hand)
+  match level {
+    :easy if Random.below(2) == 1 => shuffled(held).first()
+    :easy | :normal => first_rising(top, shuffled(held))
+  }
+}
+
+// Each chord is listed once, however many copies of its notes the hand has.
+fn chords_in(hand: [Note]) -> List<Chord> {
+  all_chords.filter(chord => chord.notes.all(note => hand.has(note)))
+}
+
+fn shuffled(take choices: List<Chord>) -> List<Chord> {
+  for at in reverse 1..choices.size { choices.swap(at, Random.below(at + 1)) }
+  choices
+}
+
+// Hearing a chord is the slow part of a move, so the choices are put in order before any is heard.
+fn first_rising(top: Chord, choices: [Chord]) -> Chord? {
+  choices.first_where(chord => ear.hear(top, chord).verdict() == :rose)
+}
