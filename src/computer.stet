@@ -2,7 +2,7 @@
 import ./chords { Chord, Note, circle }
 import ./ear
 
-pub type Level = easy | normal
+pub type Level = easy | normal | hard
 
 const all_chords: List<Chord> = List.filled_by(1 << circle, bits => bits).filter_map(bits => {
   Chord.of(List.filled_by(circle, note => Note(note)).filter(note => (bits >> note) & 1 == 1))
@@ -14,7 +14,20 @@ pub fn choose(level: Level, top: Chord, hand: [Note]) -> Chord? uses Random {
   match level {
     :easy if Random.below(2) == 1 => shuffled(held).first()
     :easy | :normal => first_rising(top, shuffled(held))
+    :hard => first_rising(top, held.sorted_by(chord => burden(hand, chord)))
   }
+}
+
+// How hard the rest of the hand would be to shed after this chord. What counts is the fewest plays
+// that it could take, and then having many different notes to make chords from.
+fn burden(hand: [Note], chord: Chord) -> (Int, Int) {
+  copies = List.filled_by(circle, note => {
+    hand.count(card => card == note) - chord.notes.count(card => card == note)
+  })
+
+  // A play sheds four cards at most, and only one copy of a note.
+  plays = max(copies.sum().ceil_div(4), copies.max() else panic("the circle has notes"))
+  (plays, -copies.count(count => count > 0))
 }
 
 // Each chord is listed once, however many copies of its notes the hand has.

@@ -1,4 +1,6 @@
 import clock { FakeRandom }
+import ./game { Game }
+import ./shuffler { Shuffler }
 import ./helpers { chord, every_chord, notes_of }
 
 with Random = FakeRandom {}
@@ -20,7 +22,7 @@ test "every level plays a last chord that rises, and passes with no chord" {
 }
 
 test "only easy plays a chord that falls, and it passes instead half of the time" {
-  expect tally(:normal, "B D# F#", 200) == Map.of_pairs([("pass", 200)])
+  expect tally(each(Level.normal, :hard), "B D# F#", 200) == Map.of_pairs([("pass", 200)])
   moves = tally(:easy, "B D# F#", 2000)
   expect moves.keys().sorted() == ["D# F# B", "pass"]
   expect 900 < moves["pass"] < 1100
@@ -65,4 +67,40 @@ test "no level passes while it holds a rising chord, and only easy plays any oth
   } else {
     expect helpers.rising_chord(top, hand) is none
   }
+}
+
+test "hard sheds its last cards whenever they rise, though three of the four might rise too" {
+  top = chord(each("C E G", "C C# D", "C E G#", "C D# F# A", "C# F G B", "C C# D D#"))
+  for last in every_chord().filter(one => ear.hear(top, one).verdict() == :rose) {
+    expect choose(:hard, top, last.notes.reversed()) == last
+  }
+}
+
+test "hard gets rid of a note that it has twice, and keeps a chord to finish with" {
+  expect choose(:hard, chord("C E G"), notes_of("C# C# F F G# G# B")) is some(played)
+    and notes_of("C# F G#").all(note => played.notes.has(note))
+}
+
+// Plays a game between two levels, each named for its level, and returns the winners.
+fn winners_of(levels: [Level]) -> List<Text> {
+  var running = Game.deal(levels.map(level => level.name), game.shuffled_deck(), Shuffler())
+  while not running.is_over() {
+    match choose(levels[running.turn], running.top, running.seats[running.turn].hand) {
+      some(choice) => _ = running.play(running.mover(), choice)
+      none => _ = running.pass(running.mover())
+    }
+  }
+
+  running.winners()
+}
+
+test "hard wins at least 65% of its games against normal, when they lead in turn" {
+  set_time_limit(120s)
+  var wins = 0
+  for _ in 0..2000 {
+    if winners_of([:hard, :normal]) == ["hard"] { wins += 1 }
+    if winners_of([:normal, :hard]) == ["hard"] { wins += 1 }
+  }
+
+  expect wins * 100 >= 65 * 4000
 }
