@@ -1,5 +1,6 @@
 // Turns a line that a player typed into a command.
 import ./chords { Chord, Note }
+import ./computer { Level }
 
 const max_name_size = 16
 const default_table = "main"
@@ -9,6 +10,8 @@ pub type Command =
   | tables
   | compare(before: Chord, after: Chord)
   | join(name: Text, room: Text)
+  | bot(Level)
+  | dismiss(name: Text)
   | start
   | play(Chord)
   | pass
@@ -17,7 +20,13 @@ pub type Command =
   | leave
   | quit
 
-pub type BadCommand = unknown | not_a_note | not_a_chord | not_a_comparison | not_a_name
+pub type BadCommand =
+  | unknown
+  | not_a_note
+  | not_a_chord
+  | not_a_comparison
+  | not_a_name
+  | not_a_level
 
 pub BadCommand is Shown {
   fn text(self) -> Text {
@@ -27,6 +36,7 @@ pub BadCommand is Shown {
       :not_a_chord => "A chord is three or four different notes, such as C E G."
       :not_a_comparison => "Give two chords, as in: compare C E G to C F A"
       :not_a_name => "Type join NAME, or join NAME TABLE. Each is up to {max_name_size} letters (a to z) or digits."
+      :not_a_level => "The levels are easy, normal and hard."
     }
   }
 }
@@ -45,6 +55,9 @@ pub fn parse(line: Str) -> Command fails BadCommand {
     ("join", [name]) => :join(parse_name(name), default_table)
     ("join", [name, room]) => :join(parse_name(name), parse_name(room))
     ("join", _) => fail BadCommand.not_a_name
+    ("bot", []) => :bot(:easy)
+    ("bot", level) => :bot(Level.from_name(level.join(" ")) else fail BadCommand.not_a_level)
+    ("dismiss", name) => :dismiss(name.join(" "))
     ("start", []) => :start
     ("play", notes) => :play(parse_chord(notes))
     ("pass", []) => :pass

@@ -21,7 +21,7 @@ data Client { outbox: Outbox = Outbox {}, room: Text? = none }
 
 pub shared port Shared = SharedState<Hall>
 
-// A room exists for as long as someone sits in it.
+// A room exists for as long as a person sits in it. Computer players aren't among the clients.
 pub type Hall {
   clients: Table<ClientId, Client> = Table(),
   rooms: Table<Text, Room> = Table(),
@@ -38,8 +38,13 @@ pub fn new() -> SharedState<Hall> { shared_state.new(Hall {}, Hall.visit_tables)
 pub fn output_signal(client: ClientId) -> tasks.Notify { output_added.derive(client) }
 
 pub fn Hall.connect(edit self) -> ClientId {
+  client = @new_id()
+  @clients.put(client, Client { outbox: Outbox { text: wording.welcome } })
+  client
+}
+
+fn Hall.new_id(edit self) -> ClientId {
   @last_id += 1
-  @clients.put(@last_id, Client { outbox: Outbox { text: wording.welcome } })
   @last_id
 }
 
@@ -64,12 +69,15 @@ pub fn Hall.tell(edit self, edit tx: Tx, client: ClientId, text: Str) {
 }
 
 pub fn Hall.run(edit self, edit tx: Tx, client: ClientId, command: Command) {
-  // A connection looks and moves only as itself, and unseats another only by calling time on them.
+  // A connection looks and moves only as itself, and unseats another only by calling time on them,
+  // or by dismissing a computer player.
   claim before Room.look(_, viewer) { viewer == client }
   claim before Room.play(_, mover, _, _) { mover == client }
   claim before Room.pass(_, mover, _) { mover == client }
   claim before Room.leave(_, leaver, _) {
-    leaver == client or (last Room.call_time returned called and called.0 == leaver)
+    leaver == client
+      or (last Room.call_time returned called and called.0 == leaver)
+      or (last Room.choose_to_dismiss returned dismissed and dismissed == leaver)
   }
 
   now = Clock.monotonic()
@@ -81,6 +89,16 @@ pub fn Hall.run(edit self, edit tx: Tx, client: ClientId, command: Command) {
       @tell(edit tx, client, wording.comparison(before, after, ear.hear(before, after)))
     }
     :join(name, room_name) => @seat(edit tx, client, name, room_name)
+    :bot(level) => {
+      id = @new_id()
+
+      // allow(slow-guard): add_computer checks that the id is new to a table of six at most.
+      @act(edit tx, client, (edit room) => room.add_computer(id, level))
+    }
+    :dismiss(name) => {
+      room_name = @room_of(client)
+      @unseat(edit tx, @rooms.at(room_name).choose_to_dismiss(name), room_name)
+    }
     :start =>
       @act(edit tx, client, (edit room) => room.start(game.shuffled_deck(), Shuffler(), now))
     :play(chord) => @act(edit tx, client, (edit room) => room.play(client, chord, now))
@@ -130,9 +148,9 @@ fn Hall.seat(edit self, edit tx: Tx, client: ClientId, name: Str, room_name: Str
 }
 
 fn Hall.unseat(edit self, edit tx: Tx, client: ClientId, room_name: Text) {
-  @clients.at_to_edit(client).room = none
+  if edit @clients.get_to_edit(client) is some(person) { person.room = none }
   messages = @rooms.at_to_edit(room_name).leave(client, Clock.monotonic())
-  if @rooms.at(room_name).members.is_empty() { @rooms.remove(room_name) }
+  if not @rooms.at(room_name).has_people() { @rooms.remove(room_name) }
   @deliver(edit tx, messages)
 }
 
@@ -141,7 +159,10 @@ fn Hall.deliver(edit self, edit tx: Tx, messages: [Message]) {
     messages.any(message => message.to == to and message.text == text)
   }
 
-  for message in messages { @tell(edit tx, message.to, message.text) }
+  for message in messages {
+    // What's meant for a computer player, such as its hand, goes nowhere.
+    if @clients.has(message.to) { @tell(edit tx, message.to, message.text) }
+  }
 }
 
 fn Hall.listing(self) -> Text {

@@ -359,3 +359,84 @@ test "a shutdown doesn't wait for an idle player" with scenarios {
     expect receive("ann") == "The server is shutting down.\n"
   })
 }
+
+test "a computer player is named for its level and the lowest free number" with scenarios {
+  with_server(() => {
+    seat(["ann"])
+    hint = "Type start when everyone is here.\n"
+    expect send("ann", "bot\n") == "easy-1 sits down. Table main: ann, easy-1.\n{hint}"
+    expect send("ann", "bot HARD\n") == "hard-2 sits down. Table main: ann, easy-1, hard-2.\n{hint}"
+    expect send("ann", "bot easy\n")
+      == "easy-3 sits down. Table main: ann, easy-1, hard-2, easy-3.\n{hint}"
+    expect send("ann", "dismiss easy-1\n") == "easy-1 leaves the table.\n"
+    _ = send("ann", "bot normal\n")
+    expect send("ann", "tables\n") == "Table main: ann, hard-2, easy-3, normal-1.\n"
+
+    // Each table has its own numbers, and anyone there may dismiss its computer players.
+    expect send("bob", "join bob attic\nbot\n").contains("Table attic: bob, easy-1.\n")
+    expect send("bob", "dismiss hard-2\n") == "No computer player here has that name.\n"
+    seat(["cy"])
+    expect send("cy", "dismiss HARD-2\n") == "hard-2 leaves the table.\n"
+  })
+}
+
+test "bot and dismiss need a seat, a level or a computer player, and room" with scenarios {
+  with_server(() => {
+    connect(["ann", "cy"])
+    for line in ["bot", "dismiss easy-1"] {
+      expect send("ann", "{line}\n") == "You aren't at a table. Type: join NAME\n"
+    }
+
+    expect send("ann", "join easy-1\n").starts_with("Type join NAME")
+    seat(["ann", "bob"])
+    _ = receive("ann")
+    for line in ["bot wizard", "bot easy hard"] {
+      expect send("ann", "{line}\n") == "The levels are easy, normal and hard.\n"
+    }
+
+    for line in ["dismiss bob", "dismiss ann", "dismiss easy-1", "dismiss"] {
+      expect send("ann", "{line}\n") == "No computer player here has that name.\n"
+    }
+
+    expect send("ann", "bot\n".repeat(4)).count("sits down") == 4
+    expect send("ann", "bot\n").starts_with("That table is full.")
+    expect send("cy", "join cy\n").starts_with("That table is full.")
+  })
+}
+
+test "when people seat and dismiss at once, each seat is filled or emptied once" with scenarios {
+  with_server(() => {
+    names: List<Str> = ["ann", "bob", "cy"]
+    seat(names)
+    seated = simulate(only: [], () => tasks.map(names, name => send(name, "bot\nbot\n")))
+    expect seated.sum(reply => reply.count("That table is full")) == 3
+    gone = simulate(only: [], () => tasks.map(names, name => send(name, "dismiss easy-2\n")))
+    expect gone.count(reply => reply.contains("No computer player here")) == 2
+    expect send("ann", "look\n").ends_with("Table main: ann, bob, cy, easy-1, easy-3.\n")
+  })
+}
+
+test "a table closes with its computer players, however its last person goes" with scenarios {
+  (way, is_playing) = (each("leave", "quit", "hang up", "long line", "quiet"), each(false, true))
+  with_server(() => {
+    _ = send("ann", "join ann\nbot\nbot\n{if is_playing { "start\n" } else { "" }}")
+    match way {
+      "hang up" => close("ann")
+      "long line" => _ = send("ann", "x".repeat(300))
+      "quiet" => wait(61m)
+      else => _ = send("ann", "{way}\n")
+    }
+
+    connect(["bob"])
+    expect send("bob", "join bob\n") == "bob sits down. Table main: bob.\n"
+  })
+}
+
+test "a table closes when its last person calls time on themselves" with scenarios {
+  with_server(() => {
+    _ = send("ann", "join ann\nbot\nbot\nstart\n")
+    wait(3m)
+    expect send("ann", "timeout\n") == "ann calls time on ann.\nann leaves the table.\n"
+    expect send("ann", "join ann\n") == "ann sits down. Table main: ann.\n"
+  })
+}

@@ -2,15 +2,18 @@
 part lemmas/secrecy
 
 import ./chords { Chord, Note }
+import ./computer { Level }
 import ./game { Game, max_players, min_players }
 import ./shuffler { Shuffler }
 import ./wording
 
 const thinking_time = 3m
 
+// A computer player has an id too, which no connection shares.
 pub type ClientId = Int
 
-pub data Member { client: ClientId, name: Text }
+pub data Computer { level: Level, number: Int }
+pub data Member { client: ClientId, name: Text, computer: Computer? = none }
 pub data Message { to: ClientId, text: Text }
 
 // A play or a pass: the game after it, what the table hears of it, and the cards that it drew.
@@ -78,6 +81,7 @@ pub type Refusal =
   | in_play
   | not_started
   | no_peeking
+  | no_such_computer
   | too_soon(seconds_left: Int)
 
 pub Refusal is Shown {
@@ -91,6 +95,7 @@ pub Refusal is Shown {
       :in_play => "That table is in the middle of a game."
       :not_started => "The game hasn't started. Type start when everyone is here."
       :no_peeking => "Not during a game. Trust your ear!"
+      :no_such_computer => "No computer player here has that name."
       :too_soon(seconds) => "This turn has {seconds.with_noun("second", "seconds")} to go."
     }
   }
@@ -99,6 +104,8 @@ pub Refusal is Shown {
 pub fn Room.new(name: Str) -> Room { Room { name } }
 
 pub fn Room.is_playing(self) -> Bool { @running is not none }
+
+pub fn Room.has_people(self) -> Bool { @members.any(member => member.computer is none) }
 
 pub fn Room.summary(self) -> Text {
   "Table {@name}: {@members.map(member => member.name).join(", ")}.\n"
@@ -116,12 +123,38 @@ pub fn Room.join(edit self, client: ClientId, name: Str) -> List<Message> {
     self == old self
   }
 
+  @seat(Member { client, name })
+}
+
+pub fn Room.add_computer(edit self, id: ClientId, level: Level) -> List<Message> {
+  require @members.all(member => member.client != id)
+
+  number = free_number(@members)
+  @seat(Member { client: id, name: "{level.name}-{number}", computer: Computer { level, number } })
+}
+
+fn free_number(members: [Member]) -> Int {
+  var number = 1
+  while members.any(member => member.computer?.number == number) { number += 1 }
+  number
+}
+
+fn Room.seat(edit self, newcomer: Member) -> List<Message> {
+  proved require every member in @members { member.client != newcomer.client }
+
   if @is_playing() { fail Refusal.in_play }
   if @members.size >= max_players { fail Refusal.full }
-  if @members.any(member => member.name == name) { fail Refusal.name_taken }
-  @members.push(Member { client, name })
+  if @members.any(member => member.name == newcomer.name) { fail Refusal.name_taken }
+  @members.push(newcomer)
   hint = if @members.size >= min_players { "Type start when everyone is here.\n" } else { "" }
-  announce(@members, "{name} sits down. {@summary()}{hint}")
+  announce(@members, "{newcomer.name} sits down. {@summary()}{hint}")
+}
+
+// Returns the computer player who is to lose their seat.
+pub fn Room.choose_to_dismiss(self, name: Str) -> ClientId {
+  if @is_playing() { fail Refusal.in_play }
+  named = @members.first_where(member => member.name == name and member.computer is not none)
+  named?.client else fail Refusal.no_such_computer
 }
 
 pub fn Room.leave(edit self, client: ClientId, now: MonotonicTime) -> List<Message> {
