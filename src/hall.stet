@@ -1,8 +1,9 @@
 // The state that all connections share: the tables, and what each client has yet to be sent.
 // A change runs on a draft, so one that's refused or that panics leaves everything as it was.
-import shared_state { SharedState, Table, Tx, Visitor }
+import shared_state { PriorityQueue, SharedState, Table, Tx, Visitor }
 import tasks
 import ./commands { Command }
+import ./computer
 import ./ear
 import ./game
 import ./room { ClientId, Message, Refusal, Room }
@@ -13,6 +14,7 @@ pub const max_outbox_size = 32 << 10  // A client that falls further behind skip
 const skipped = "You fell behind, and missed some news. Type look to see the table.\n"
 const max_listed = 20
 const output_added = tasks.Notify.new()
+pub const alarm_set = tasks.Notify.new()
 
 // If `is_last` is set, the connection ends after this text.
 pub data Outbox { text: Text = "", is_last: Bool = false }
@@ -25,12 +27,14 @@ pub shared port Shared = SharedState<Hall>
 pub type Hall {
   clients: Table<ClientId, Client> = Table(),
   rooms: Table<Text, Room> = Table(),
+  alarms: PriorityQueue<(MonotonicTime, Text)> = PriorityQueue(),  // when to wake which room
   last_id: ClientId = 0,
 }
 
 fn Hall.visit_tables(edit self, edit visitor: Visitor) {
   @clients.visit(edit visitor)
   @rooms.visit(edit visitor)
+  @alarms.visit(edit visitor)
 }
 
 pub fn new() -> SharedState<Hall> { shared_state.new(Hall {}, Hall.visit_tables) }
@@ -118,6 +122,32 @@ pub fn Hall.run(edit self, edit tx: Tx, client: ClientId, command: Command) {
   }
 }
 
+pub fn Hall.next_alarm(self) -> MonotonicTime? { @alarms.first()?.0 }
+
+// Returns the name of a room whose alarm has gone off.
+pub fn Hall.take_alarm(edit self) -> Text? {
+  if (try @next_alarm()) > Clock.monotonic() { return none }
+  @alarms.pop()?.1
+}
+
+// Makes a computer player's move, if one is due in this room. It's the room that says so, since an
+// alarm may be a second one for the same turn, or be left from a closed room of the same name.
+pub fn Hall.move_computer(edit self, edit tx: Tx, room_name: Text) {
+  now = Clock.monotonic()
+  turn = @rooms.get(room_name)?.computer_turn() else return
+  if now < turn.due { return }
+
+  edit room = @rooms.at_to_edit(room_name)
+  messages = match computer.choose(turn.level, turn.top, turn.hand) {
+    some(chord) => room.play(turn.id, chord, now)
+    none => room.pass(turn.id, now)
+  } catch _ {
+    panic("a computer player's move was refused")
+  }
+
+  @follow_up(edit tx, room_name, messages)
+}
+
 fn Hall.room_of(self, client: ClientId) -> Text {
   @clients.at(client).room else fail Refusal.not_seated
 }
@@ -135,7 +165,7 @@ fn Hall.act<E>(
 ) {
   name = @room_of(client)
   messages = change(edit @rooms.at_to_edit(name))
-  @deliver(edit tx, messages)
+  @follow_up(edit tx, name, messages)
 }
 
 fn Hall.seat(edit self, edit tx: Tx, client: ClientId, name: Str, room_name: Str) {
@@ -144,13 +174,25 @@ fn Hall.seat(edit self, edit tx: Tx, client: ClientId, name: Str, room_name: Str
 
   // allow(slow-guard): join checks that the client is new to a table of six at most.
   messages = @rooms.get_or_insert(room_name, Room(room_name)).join(client, name)
-  @deliver(edit tx, messages)
+  @follow_up(edit tx, room_name, messages)
 }
 
 fn Hall.unseat(edit self, edit tx: Tx, client: ClientId, room_name: Text) {
   if edit @clients.get_to_edit(client) is some(person) { person.room = none }
   messages = @rooms.at_to_edit(room_name).leave(client, Clock.monotonic())
-  if not @rooms.at(room_name).has_people() { @rooms.remove(room_name) }
+  @follow_up(edit tx, room_name, messages)
+}
+
+// Every change to a room ends here, so that none can leave a computer player's turn without an
+// alarm.
+fn Hall.follow_up(edit self, edit tx: Tx, room_name: Str, messages: [Message]) {
+  if not @rooms.at(room_name).has_people() {
+    @rooms.remove(room_name)
+  } else if @rooms.at(room_name).computer_turn() is some(turn) {
+    @alarms.push((turn.due, room_name))
+    tx.wake_all(alarm_set)
+  }
+
   @deliver(edit tx, messages)
 }
 

@@ -8,6 +8,7 @@ import tasks
 import server/listener
 import ./game
 import ./hall { Shared }
+import ./pacer
 import ./talk
 
 // Every game is dealt from a full deck, which was shuffled for that command.
@@ -32,6 +33,7 @@ fn main() {
       port => Console.line("listening on {address.line_with_port(port)}"),
       connection => talk.handle_connection(edit connection),
       talk.send_goodbye,
+      background: pacer.run,
     )
     if not has_listened { tasks.quit(1) }
   }

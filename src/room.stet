@@ -8,6 +8,7 @@ import ./shuffler { Shuffler }
 import ./wording
 
 const thinking_time = 3m
+const computer_pause = 1.2s  // It has to be one to two seconds, and a busy server only adds to it.
 
 // A computer player has an id too, which no connection shares.
 pub type ClientId = Int
@@ -15,6 +16,15 @@ pub type ClientId = Int
 pub data Computer { level: Level, number: Int }
 pub data Member { client: ClientId, name: Text, computer: Computer? = none }
 pub data Message { to: ClientId, text: Text }
+
+// All that a computer player is shown on its turn, and the time at which it's to move.
+pub data ComputerTurn {
+  id: ClientId,
+  level: Level,
+  top: Chord,
+  hand: List<Note>,
+  due: MonotonicTime,
+}
 
 // A play or a pass: the game after it, what the table hears of it, and the cards that it drew.
 data Move { game: Game, news: Text, drawn: List<Note> }
@@ -247,6 +257,19 @@ fn pass_move(before: Game, name: Str) -> Move {
   var after = copy before
   drawn = after.pass(name)
   Move { game: after, news: "{name} passes, and draws a card.\n", drawn }
+}
+
+// Returns none unless it's a computer player's turn.
+pub fn Room.computer_turn(self) -> ComputerTurn? {
+  running = try @running
+  mover = @members[running.turn]
+  ComputerTurn {
+    id: mover.client,
+    level: try mover.computer?.level,
+    top: running.top,
+    hand: running.seats[running.turn].hand,
+    due: @turn_began + computer_pause,
+  }
 }
 
 // Returns the player who has kept the table waiting, and the news that they're to lose their seat.
