@@ -185,7 +185,8 @@ test "each command is refused at the wrong time" with scenarios {
     expect send("bob", "start\n") == "That table is in the middle of a game.\n"
     expect send("bob", "play C E G\n") == "It isn't your turn.\n"
     expect send("bob", "compare C E G to C F A\n").starts_with("Not during a game")
-    expect send("cy", "join cy\n").ends_with("That table is in the middle of a game.\n")
+    expect send("cy", "join cy\n")
+      .ends_with("That table is in the middle of a game. Start another with: join NAME TABLE\n")
     expect send("cy", "tables\n").starts_with("No table is waiting")
     expect send("cy", "join cy attic\n").starts_with("cy sits down")
   })
@@ -571,5 +572,23 @@ test "a shutdown doesn't wait for a computer player" with scenarios {
     expect since.exit_codes() == [0]
     expect checkpoint().at - since.at < 1000
     expect receive("ann") == "The server is shutting down.\n"
+  })
+}
+
+test "someone who is alone is told of computer players, and a latecomer of other tables"
+    with scenarios {
+  with_server(() => {
+    expect receive("ann").contains("type bot")
+    help = send("ann", "help\n")
+    for phrase in ["bot [LEVEL]", "dismiss NAME", "easy, normal or hard"] {
+      expect help.contains(phrase)
+    }
+
+    seat(["ann"])
+    expect send("ann", "start\n").contains("type bot")
+    _ = send("ann", "bot normal\nstart\n")
+    connect(["bob"])
+    expect send("bob", "join bob\n")
+      == "That table is in the middle of a game. Start another with: join NAME TABLE\n"
   })
 }

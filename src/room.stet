@@ -89,6 +89,7 @@ pub type Refusal =
   | full
   | too_few
   | in_play
+  | too_late_to_join
   | not_started
   | no_peeking
   | no_such_computer
@@ -101,8 +102,10 @@ pub Refusal is Shown {
       :already_seated => "You're already at a table. Type leave first."
       :name_taken => "Someone at that table has that name."
       :full => "That table is full. Start another with: join NAME TABLE"
-      :too_few => "A game needs at least {min_players} players. Wait for another to join."
+      :too_few => "A game needs at least {min_players} players. Wait for another to join, or type bot to add a computer player."
       :in_play => "That table is in the middle of a game."
+      :too_late_to_join =>
+        "That table is in the middle of a game. Start another with: join NAME TABLE"
       :not_started => "The game hasn't started. Type start when everyone is here."
       :no_peeking => "Not during a game. Trust your ear!"
       :no_such_computer => "No computer player here has that name."
@@ -133,12 +136,14 @@ pub fn Room.join(edit self, client: ClientId, name: Str) -> List<Message> {
     self == old self
   }
 
+  if @is_playing() { fail Refusal.too_late_to_join }
   @seat(Member { client, name })
 }
 
 pub fn Room.add_computer(edit self, id: ClientId, level: Level) -> List<Message> {
   require @members.all(member => member.client != id)
 
+  if @is_playing() { fail Refusal.in_play }
   number = free_number(@members)
   @seat(Member { client: id, name: "{level.name}-{number}", computer: Computer { level, number } })
 }
@@ -151,8 +156,8 @@ fn free_number(members: [Member]) -> Int {
 
 fn Room.seat(edit self, newcomer: Member) -> List<Message> {
   proved require every member in @members { member.client != newcomer.client }
+  proved require @running is none
 
-  if @is_playing() { fail Refusal.in_play }
   if @members.size >= max_players { fail Refusal.full }
   if @members.any(member => member.name == newcomer.name) { fail Refusal.name_taken }
   @members.push(newcomer)

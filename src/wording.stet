@@ -9,6 +9,7 @@ pub const welcome: Text = """
   FOREVER UPWARD
   Race to empty your hand, by laying chords that seem to rise forever.
   Type join NAME to sit down, or help for the rules.
+  Once you're seated, type bot to add a computer player.
 
   """
 
@@ -26,6 +27,8 @@ pub const help: Text = """
   Commands
     join NAME [TABLE]       sit down at a table, which is made if it's new
     tables                  list the tables that are waiting for players
+    bot [LEVEL]             add an easy, normal or hard computer player
+    dismiss NAME            remove a computer player
     start                   deal a game to the two to six at your table
     play C F A              play a chord, or just type its notes
     pass                    draw a card instead
