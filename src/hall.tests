@@ -1,11 +1,13 @@
-// Six clients act at random at two tables, for many games on end.
+// Six clients act at random at two tables, for many games on end, with and without computer
+// players.
 import clock { FakeRandom }
 import ./chords { Chord, Note }
+import ./computer { Level }
 import ./game { with_other_secrets }
 import ./helpers
 import ./room { game_in, replace_game }
 
-type Step = command(ClientId, Command) | reconnect(ClientId) | wait
+type Step = command(ClientId, Command) | reconnect(ClientId) | wait | tick
 
 fn full_hall() -> Hall {
   var hall = Hall {}
@@ -42,7 +44,21 @@ fn Hall.choose_step(self, is_skilled: Bool, moves_in_ten: Int = 7) -> Step {
   }
 }
 
-// Takes a step as talk.stet would, and leaves what each client is told in its outbox.
+// Now and then a computer player comes or goes, and a little time passes far more often.
+fn Hall.choose_mixed_step(self, is_skilled: Bool) -> Step {
+  client = pick(@clients.keys().sorted())
+  match Random.below(40) {
+    0 => :command(client, :bot(pick(Level.all)))
+    1 => :command(client, :dismiss(pick<Text>(["a", "easy-1", "normal-1", "hard-1", "hard-2"])))
+    2..=12 => :tick
+    else => match @choose_step(is_skilled) {
+      :command(mover, _) if not @clients.has(mover) => :tick
+      step => step
+    }
+  }
+}
+
+// Takes a step as talk.stet or pacer.stet would, and leaves what each client is told in its outbox.
 fn Hall.apply(edit self, step: Step) {
   var tx = Tx.for_test()
   match step {
@@ -58,6 +74,10 @@ fn Hall.apply(edit self, step: Step) {
       _ = @connect()
     }
     :wait => _ = tasks.sleep(3m)
+    :tick => {
+      _ = tasks.sleep(450ms)
+      while @take_alarm() is some(room_name) { @move_computer(edit tx, room_name) }
+    }
   }
 }
 
@@ -151,15 +171,77 @@ test "nothing that a client is sent depends on the stock's cards, or on another'
   expect phrases.filter(phrase => not transcript.contains(phrase)) == []
 }
 
+test "nor does it with computer players at the table, between their moves"
+    with Random = FakeRandom {} {
+  var real = full_hall(), transcript = ""
+  for _ in 0..6000 {
+    viewer = real.clients.keys().min() else panic("there are six clients")
+    step = real.choose_mixed_step(is_skilled: true)
+    if step is :tick {
+      _ = real.take_step(step)
+    } else {
+      var other = copy real
+      transcript.add(compare_step(edit real, edit other, viewer, step))
+    }
+  }
+
+  phrases: List<Str> = ["hard-1 sits down", "-1 leaves", "-1 to rise", "No computer player"]
+  expect phrases.filter(phrase => not transcript.contains(phrase)) == []
+}
+
+// Returns what each client hears of a room's next computer move, apart from their own hand. The
+// dice fall the same way for the same `luck`.
+fn hear_computer(take hall: Hall, room_name: Text, luck: Int) -> List<Text> {
+  var tx = Tx.for_test()
+  with Random = FakeRandom {} {
+    for _ in 0..luck { _ = Random.below(2) }
+    hall.move_computer(edit tx, room_name)
+  }
+
+  hall.clients.keys().sorted().map(client => without_hand(hall.take_outbox(client).text))
+}
+
+test "a computer player's move doesn't depend on the stock's cards, or on another's hand"
+    with Random = FakeRandom {} {
+  var hall = full_hall(), moves = 0
+  for _ in 0..6000 {
+    _ = hall.take_step(hall.choose_mixed_step(is_skilled: true))
+    for name in hall.rooms.keys().sorted() {
+      turn = hall.rooms.at(name).computer_turn() else continue
+      _ = tasks.sleep(2s)
+      var other = copy hall
+      other.copy_games_with_other_secrets(hall, turn.id, :tick)
+      luck = Random.below(100)
+      news = hear_computer(hall, name, luck)
+      expect news == hear_computer(other, name, luck) and news.any(text => text != "")
+      moves += 1
+    }
+  }
+
+  expect moves > 500
+}
+
 // The command is generated from its type, so this tries a new one without being told of it.
 test "no command, from anyone, tells anyone of a hidden card" (command: Command)
     with Random = FakeRandom {} {
-  // Three clients are in a game, two are waiting at another table, and one has no seat.
+  expect_no_leak(command)
+}
+
+// A short run may generate no chord, and seldom generates a computer player's name.
+test "nor does a command that names a chord or a computer player" with Random = FakeRandom {} {
+  chord = helpers.chord("C F A")
+  expect_no_leak(each(Command.play(chord), :compare(chord, chord), :dismiss("hard-1")))
+}
+
+fn expect_no_leak(command: Command) {
+  // Three clients are in a game, two are waiting at another table, and one has no seat. Each table
+  // has a computer player too.
   var hall = full_hall()
   for client in 1..=5 {
     _ = hall.take_step(:command(client, :join("p{client}", if client <= 3 { "x" } else { "y" })))
   }
 
+  for client in [1, 4] { _ = hall.take_step(:command(client, :bot(:hard))) }
   _ = hall.take_step(:command(1, :start))
   _ = hall.take_step(:wait)
   for actor in 1..=6 {
@@ -183,7 +265,8 @@ fn Hall.expect_seats_in_order(self) {
   }
 
   @rooms.each((_, room) => {
-    expect not room.members.is_empty() and room.members.all(member => @clients.has(member.client))
+    expect room.members.any(member => @clients.has(member.client))
+    expect room.members.all(member => @clients.has(member.client) == (member.computer is none))
     if game_in(room) is some(running) {
       cards = running.stock + running.top.notes + running.seats.flat_map(seat => seat.hand)
       expect cards.sorted().map(note => Int(note)) == List.filled_by(120, i => i / 10)
@@ -193,23 +276,26 @@ fn Hall.expect_seats_in_order(self) {
 
 test "each client has its own seat and hand, and hears from its own table alone"
     with Random = FakeRandom {} {
-  is_skilled = each(true, false)
+  (is_skilled, is_mixed) = (each(true, false), each(false, true))
   var hall = full_hall(), hands_shown = 0
-  for _ in 0..3000 {
-    step = hall.choose_step(is_skilled)
+  for _ in 0..if is_mixed { 6000 } else { 3000 } {
+    step = if is_mixed { hall.choose_mixed_step(is_skilled) } else { hall.choose_step(is_skilled) }
     before = copy hall
     sent = hall.take_step(step)
     hall.expect_seats_in_order()
 
     actor: ClientId? = match step {
       :command(client, _) | :reconnect(client) => client
-      :wait => none
+      :wait | :tick => none
     }
 
     for client, text in sent {
       if client == actor { expect text != "" }
       if text == "" or text == wording.welcome { continue }
-      if client != actor {
+      if step is :tick {
+        turn = before.rooms.at(before.room_of(client)).computer_turn()
+        expect turn is not none and not text.contains("You drew")
+      } else if client != actor {
         room_name = before.room_of(client)
         expect actor is some(id)
           and [before, hall].any(
@@ -239,10 +325,10 @@ fn Hall.has_turn(self, client: ClientId) -> Bool {
 
 test "however far behind a client is, others can't end its connection, and unseat it only for time"
     with Random = FakeRandom {} {
-  is_skilled = each(true, false)
+  (is_skilled, is_mixed) = (each(true, false), each(false, true))
   var hall = full_hall(), longest_backlog = 0
   for _ in 0..5000 {
-    step = hall.choose_step(is_skilled)
+    step = if is_mixed { hall.choose_mixed_step(is_skilled) } else { hall.choose_step(is_skilled) }
     before = copy hall
     hall.apply(step)
     for client in before.clients.keys() {
@@ -257,6 +343,39 @@ test "however far behind a client is, others can't end its connection, and unsea
 
   // Nobody read anything, so the backlogs did reach their limit.
   expect 31 * 1024 < longest_backlog <= 32 * 1024
+}
+
+fn Hall.mover_at(self, room_name: Text) -> Text? { game_in(try @rooms.get(room_name))?.mover() }
+
+test "a computer player moves once in each of its turns, after one to two seconds, and at no other time"
+    with Random = FakeRandom {} {
+  var hall = full_hall(), began = Map<Text, MonotonicTime>(), moves = 0, extra_turns = 0
+  for _ in 0..12_000 {
+    step = hall.choose_mixed_step(is_skilled: true)
+    if step is :wait { continue }  // That would stop the whole server for three minutes.
+    before = copy hall
+    sent = hall.take_step(step)
+    now = Clock.monotonic()
+    for name in hall.rooms.keys() {
+      person = hall.rooms.at(name).members.first_where(member => sent.has(member.client))
+      news = sent[person?.client else panic("a table has a person")]
+      movers = news.lines()
+        .filter(line => line.contains(" plays ") or line.contains(" passes, "))
+        .map(line => line.cut(' ').0)
+      if movers.any(mover => mover.contains("-")) {
+        expect step is :tick and movers.size == 1 and before.mover_at(name) == movers[0]
+        expect 1s <= now - began[name] <= 2s
+        moves += 1
+        if hall.mover_at(name) == movers[0] { extra_turns += 1 }
+      }
+
+      mover = hall.mover_at(name) else continue
+      if not movers.is_empty() or before.mover_at(name) != mover { began[name] = now }
+      if mover.contains("-") { expect now - began[name] <= 2s }
+    }
+  }
+
+  expect moves > 500 and extra_turns > 50
 }
 
 test "32 KB may wait for a client, and after that it skips to the latest news" {
