@@ -8,8 +8,16 @@ const all_chords: List<Chord> = List.filled_by(1 << circle, bits => bits).filter
   Chord.of(List.filled_by(circle, note => Note(note)).filter(note => (bits >> note) & 1 == 1))
 })
 
+spec fn holds(hand: [Note], chord: Chord) -> Bool {
+  every note in chord.notes { hand.has(note) }
+}
+
 // Returns the chord to play, or none to pass.
 pub fn choose(level: Level, top: Chord, hand: [Note]) -> Chord? uses Random {
+  claim if result is some(chord) {
+    holds(hand, chord) and (level == :easy or ear.rises(top, chord))
+  }
+
   held = chords_in(hand)
   match level {
     :easy if Random.below(2) == 1 => shuffled(held).first()
@@ -32,15 +40,21 @@ fn burden(hand: [Note], chord: Chord) -> (Int, Int) {
 
 // Each chord is listed once, however many copies of its notes the hand has.
 fn chords_in(hand: [Note]) -> List<Chord> {
+  claim every chord in result { holds(hand, chord) }
+
   all_chords.filter(chord => chord.notes.all(note => hand.has(note)))
 }
 
 fn shuffled(take choices: List<Chord>) -> List<Chord> {
+  claim is_permutation(result, old choices)
+
   for at in reverse 1..choices.size { choices.swap(at, Random.below(at + 1)) }
   choices
 }
 
 // Hearing a chord is the slow part of a move, so the choices are put in order before any is heard.
 fn first_rising(top: Chord, choices: [Chord]) -> Chord? {
+  claim if result is some(chord) { choices.has(chord) and ear.rises(top, chord) }
+
   choices.first_where(chord => ear.hear(top, chord).verdict() == :rose)
 }

@@ -133,6 +133,26 @@ pub fn Hall.take_alarm(edit self) -> Text? {
 // Makes a computer player's move, if one is due in this room. It's the room that says so, since an
 // alarm may be a second one for the same turn, or be left from a closed room of the same name.
 pub fn Hall.move_computer(edit self, edit tx: Tx, room_name: Text) {
+  // It chooses from what its turn shows it, and makes that move as itself, once it's due.
+  claim before computer.choose(level, top, hand) {
+    last Room.computer_turn returned some(turn)
+      and level == turn.level
+      and top == turn.top
+      and hand == turn.hand
+  }
+
+  claim before Room.play(_, mover, chord, at) {
+    (last Room.computer_turn returned some(turn) and mover == turn.id and at >= turn.due)
+      and (last computer.choose returned some(chosen) and chord == chosen)
+  }
+
+  claim before Room.pass(_, mover, at) {
+    (last Room.computer_turn returned some(turn) and mover == turn.id and at >= turn.due)
+      and last computer.choose returned none
+  }
+
+  claim Room.play.calls.size + Room.pass.calls.size <= 1
+
   now = Clock.monotonic()
   turn = @rooms.get(room_name)?.computer_turn() else return
   if now < turn.due { return }

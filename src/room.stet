@@ -142,15 +142,38 @@ pub fn Room.join(edit self, client: ClientId, name: Str) -> List<Message> {
 
 pub fn Room.add_computer(edit self, id: ClientId, level: Level) -> List<Message> {
   require @members.all(member => member.client != id)
+  claim if succeeds {
+    old @running is none
+      and @members.last() is some(added)
+      and @members == old @members + [added]
+      and added.client == id
+      and added.computer?.level == level
+  } else {
+    self == old self
+  }
 
   if @is_playing() { fail Refusal.in_play }
   number = free_number(@members)
   @seat(Member { client: id, name: "{level.name}-{number}", computer: Computer { level, number } })
 }
 
+spec fn has_number(members: [Member], number: Int) -> Bool {
+  any member in members {
+    member.computer is some(computer) and computer.number == number
+  }
+}
+
 fn free_number(members: [Member]) -> Int {
+  claim result >= 1 and not has_number(members, result)
+  claim every lower in 1..result { has_number(members, lower) }
+
   var number = 1
-  while members.any(member => member.computer?.number == number) { number += 1 }
+  while members.any(member => member.computer?.number == number) {
+    invariant number >= 1 and every lower in 1..number { has_number(members, lower) }
+
+    number += 1
+  }
+
   number
 }
 
@@ -167,6 +190,17 @@ fn Room.seat(edit self, newcomer: Member) -> List<Message> {
 
 // Returns the computer player who is to lose their seat.
 pub fn Room.choose_to_dismiss(self, name: Str) -> ClientId {
+  claim succeeds
+    == (@running is none
+      and any member in @members { member.name == name and member.computer is not none })
+
+  // No person can be dismissed.
+  claim if succeeds {
+    every member in @members {
+      (member.client == result) == (member.name == name and member.computer is not none)
+    }
+  }
+
   if @is_playing() { fail Refusal.in_play }
   named = @members.first_where(member => member.name == name and member.computer is not none)
   named?.client else fail Refusal.no_such_computer
@@ -266,6 +300,17 @@ fn pass_move(before: Game, name: Str) -> Move {
 
 // Returns none unless it's a computer player's turn.
 pub fn Room.computer_turn(self) -> ComputerTurn? {
+  claim (result is not none)
+    == any member in @members { member.computer is not none and @is_turn_of(member.client) }
+  claim if result is some(turn) {
+    @is_turn_of(turn.id)
+      and @running is some(running)
+      and @members[running.turn].computer?.level == turn.level
+      and turn.top == running.top
+      and turn.hand == running.seats[running.turn].hand
+      and @turn_began + 1s <= turn.due <= @turn_began + 2s
+  }
+
   running = try @running
   mover = @members[running.turn]
   ComputerTurn {

@@ -51,10 +51,47 @@ pub fn looking_hides(a: Room, b: Room, viewer: ClientId) -> Bool fails nothing {
   first == second
 }
 
-// This is all that `tables` and `compare` learn of a room.
+// This is all that `tables` and `compare` learn of a room, and all that decides when it closes.
 pub proof fn listing_hides(a: Room, b: Room, viewer: ClientId) {
   require look_alike(a, b, viewer)
   claim a.summary() == b.summary() and a.is_playing() == b.is_playing()
+  claim a.has_people() == b.has_people()
+}
+
+// A computer player never cheats. It's shown the same in both rooms, if the viewer is itself. To
+// any other viewer, the same computer player is to move at the same time.
+pub proof fn computer_turn_hides(a: Room, b: Room, viewer: ClientId) {
+  require look_alike(a, b, viewer)
+  claim if a.is_turn_of(viewer) { a.computer_turn() == b.computer_turn() }
+  claim a.computer_turn()?.id == b.computer_turn()?.id
+  claim a.computer_turn()?.due == b.computer_turn()?.due
+}
+
+pub fn adding_a_computer_hides(
+  edit a: Room,
+  edit b: Room,
+  viewer: ClientId,
+  id: ClientId,
+  level: Level,
+) -> ProofOnly<Bool> fails nothing {
+  proved require look_alike(a, b, viewer)
+  claim result
+
+  first = reply(() => a.add_computer(id, level))
+  second = reply(() => b.add_computer(id, level))
+  proof_only(replies_alike(first, second, viewer) and look_alike(a, b, viewer))
+}
+
+// Nobody is dismissed during a game, and between games a room has no cards.
+pub fn dismissing_hides(a: Room, b: Room, viewer: ClientId, name: Str) -> Bool fails nothing {
+  proved require look_alike(a, b, viewer)
+  claim result
+
+  dismissal(a, name) == dismissal(b, name)
+}
+
+fn dismissal(room: Room, name: Str) -> Text {
+  "{room.choose_to_dismiss(name) catch refusal { return "{refusal}" }}"
 }
 
 pub fn joining_hides(
