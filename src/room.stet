@@ -168,11 +168,7 @@ fn free_number(members: [Member]) -> Int {
   claim every lower in 1..result { has_number(members, lower) }
 
   var number = 1
-  while members.any(member => member.computer?.number == number) {
-    invariant number >= 1 and every lower in 1..number { has_number(members, lower) }
-
-    number += 1
-  }
+  while members.any(member => member.computer?.number == number) { number += 1 }
 
   number
 }
