@@ -48,6 +48,7 @@ Games
 
 Computer players
 - Anyone seated may use `bot` and `dismiss`, but not during a game. `dismiss` never removes a person.
+  A bad level is refused before anything else is checked, and `dismiss` with no name as an unknown one.
 - A computer player sits at the end of the table. Its name is its level, a hyphen, and the lowest
   number from 1 that no computer player at that table has, whatever its level.
 - They count toward the two to six, show in `tables`, take the lead in their turn, and stay from game

@@ -7,7 +7,10 @@ last, around a circle of twelve notes. It's a TCP server, and any line-by-line c
     tmp/main --listen 127.0.0.1:9000
 
 Each player connects, as with `nc 127.0.0.1 9000`, and types `join NAME`. Then anyone types `start`.
-Games are kept in memory. There are no accounts, and nothing is encrypted.
+To play alone, type `bot` first. Games are kept in memory.
+
+The server suits people who trust each other's manners. There are no accounts, tables have no host or
+password, there's no limit for each address, and nothing is encrypted.
 
 ## How to play
 You're dealt 14 cards, and C E G is on the table. On your turn, type three or four different notes
@@ -38,6 +41,8 @@ with no cards wins.
 |-|-|
 | `join NAME [TABLE]` | Seats you at a table, `main` unless you name another |
 | `tables` | Lists the tables that are waiting for players |
+| `bot [LEVEL]` | Seats a computer player between games: `easy` unless you say `normal` or `hard` |
+| `dismiss NAME` | Removes a computer player between games |
 | `start` | Deals a game |
 | `play C F A`, or `C F A` | Plays a chord. Flats, as in `Bb`, and the numbers 0 to 11 work too |
 | `pass` | Draws a card instead |
@@ -45,6 +50,19 @@ with no cards wins.
 | `timeout` | Unseats a player who has held the turn for three minutes |
 | `compare C E G to C F A` | Shows how any two chords are heard, when you aren't in a game |
 | `help`, `leave`, `quit` | Gives the rules, leaves the table, or hangs up |
+
+### Computer players
+They play by the same rules as you, and move one to two seconds after the turn reaches them. A table
+closes when its last person goes.
+
+| Level | What it plays |
+|-|-|
+| `easy` | On the toss of a coin, either as `normal` does, or any chord that it holds, rising or not |
+| `normal` | Any rising chord that it holds, picked at random |
+| `hard` | The rising chord that leaves it the fewest plays to go, and then the most different notes |
+
+With nothing to choose from, they pass. `hard` won 72.1% of 100,000 two-player games against `normal`,
+leading in turn.
 
 ## What's proved
 Chords
@@ -73,7 +91,16 @@ Tables
   starts again with each deal, each move, and when the turn's holder leaves, but not when another does.
 - What a table tells you doesn't depend on which cards are in the stock or in another's hand, apart
   from the chords that are played and the cards that you're dealt or draw. That covers joining, the
-  deal, plays, passes, `look`, `timeout`, leaving, the ending, refusals and its line in `tables`.
+  deal, plays, passes, `look`, `timeout`, leaving, the ending, refusals and its line in `tables`, and
+  `bot` and `dismiss`.
+
+Computer players
+- The proofs above hold whether a seat is a person's or a computer player's.
+- A computer player chooses from its own hand, the chord on the table and chance. What it's shown
+  doesn't depend on the stock, or on another's hand.
+- It plays only chords that it holds, and `normal` and `hard` play only chords that rise.
+- It makes the move that it chose, as itself, on its own turn, and at least a second into that turn.
+- `dismiss` picks only a computer player of that name, never a person, and never during a game.
 
 ### Where the proofs stop
 - They cover calls that return. That any two chords do get a verdict is tested, for all 511,225 pairs.
@@ -86,14 +113,19 @@ Tables
 - Beaten chords and a leaver's cards are shuffled into the stock. That nobody can tell where they
   went is tested. Everyone saw the chords, so a player who counts cards still learns the odds.
 - That a connection never takes a second seat at a table is checked at run time.
+- That a computer player does move, once in each turn and within two seconds, is tested, including at
+  200 tables of the built server. A server that's overloaded makes it late, as it does every reply.
+- A computer player's moves can hint at its hand, as a person's do. If it passes, it has no rising chord.
 
 These are only tested too: reading commands and wording replies, including the names of the winners
 and the news of a refill; that a table keeps the game as each move leaves it, and is told the right
 time; matching a socket to its client and its table, and that it hears from no other table; who leads
-the next game; the list of tables; and slow, quiet or lost connections.
+the next game; the list of tables; slow, quiet or lost connections; computer players' names, their
+odds, when they pass, and that `hard` sheds its last cards and wins its share; and closing a table.
 
 ## Where things are
 In src/, chords and ear judge chords. game has the rules of play, and shuffler puts cards back in the
 stock. room is one table, and hall is all that connections share. commands reads lines, wording writes
-them, and talk runs a connection. The longer proofs are in src/lemmas/. test/play.py plays 40 games at
-once against the built server. NOTES.md has the readings of the spec, and the smaller rules.
+them, and talk runs a connection. computer picks a computer player's move, and pacer has it made on
+time. The longer proofs are in src/lemmas/. Against the built server, test/play.py plays 40 games at
+once, and test/computers.py times the computer players. NOTES.md has the smaller rules.
