@@ -1,7 +1,10 @@
 # Notes
 
 ## Open questions about the spec
-None.
+- Should the whole table read what would have risen? The ticket adds that line to "the news" of a
+  move, which everyone hears. But it names cards in a hand, or says what the hand lacks, and rule 7
+  forbids that. So only the player who moved reads it, and nobody reads a computer player's. Telling
+  the table would need an exception to rule 7.
 
 ## Rules that must always hold
 1. My chord rises only if every closest pairing moves upward overall. A tie between directions hovers.
@@ -19,6 +22,10 @@ None.
 11. A computer player moves exactly once each time that the turn is its own, and at no other time, so
     no game ever stalls on it.
 12. Every rule that holds for people holds with computer players at the table.
+13. A chord that I'm told I could have played is one that I held before drawing, and it would have
+    risen. I'm told that I held no chord that rises only when there was none.
+14. Being told what would have risen changes nothing in the game: the same cards are drawn, and the
+    same player moves next.
 
 ## Other rules
 Chords
@@ -39,6 +46,8 @@ Games
 - The players share one climb. Whoever brings it to twelve completes a lap, and plays again.
 - Steps beyond a lap count toward the next. A fall or a hover doesn't move the climb.
 - A move that's out of turn, misspelled or not in the hand is refused, and costs nothing.
+- The line on what would have risen comes straight after the news of a pass, a fall or a hover, and
+  before "You drew", even if that move empties the stock. A rise or a refused move has no such line.
 - The first to sit down leads the first game, and the lead moves on one seat after each game. If
   the leader has left, it goes to the next player along.
 - Nobody can join a table during a game, and whoever tries is told how to start another. A player who
