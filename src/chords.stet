@@ -50,3 +50,18 @@ pub fn Chord.of(notes: [Note]) -> Chord? {
 Chord is Shown {
   fn text(self) -> Text { spell(@notes) }
 }
+
+const all_chords: List<Chord> = List.filled_by(1 << circle, bits => bits).filter_map(bits => {
+  Chord.of(List.filled_by(circle, note => Note(note)).filter(note => (bits >> note) & 1 == 1))
+})
+
+pub spec fn holds(hand: [Note], chord: Chord) -> Bool {
+  every note in chord.notes { hand.has(note) }
+}
+
+// Each chord is listed once, however many copies of its notes the hand has.
+pub fn chords_in(hand: [Note]) -> List<Chord> {
+  claim every chord in result { holds(hand, chord) }
+
+  all_chords.filter(chord => chord.notes.all(note => hand.has(note)))
+}

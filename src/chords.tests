@@ -1,3 +1,5 @@
+import ./helpers { every_chord }
+
 test "a note reads back from its name in either case, and from its number" {
   note: Note = each(0..circle)
   expect parse_note(name(note)) == note
@@ -26,4 +28,13 @@ test "a chord is three or four different notes" {
   expect Chord.of([0, 4, 0]) is none
   expect Chord.of([0, 4, 7, 4]) is none
   expect Chord.of([0, 2, 4, 7, 9]) is none
+}
+
+test "each chord that a hand holds is found, once" {
+  all = every_chord()
+  for bits in 0..1 << 12 {
+    notes = helpers.every_note.filter(note => (bits >> note) & 1 == 1)
+    expect chords_in(notes.reversed() + notes)
+      == all.filter(one => one.notes.all(note => (bits >> note) & 1 == 1))
+  }
 }

@@ -1,16 +1,8 @@
 // How a computer player picks its move. It's given its own hand and the table's chord, and no more.
-import ./chords { Chord, Note, circle }
+import ./chords { Chord, Note, chords_in, circle, holds }
 import ./ear
 
 pub type Level = easy | normal | hard
-
-const all_chords: List<Chord> = List.filled_by(1 << circle, bits => bits).filter_map(bits => {
-  Chord.of(List.filled_by(circle, note => Note(note)).filter(note => (bits >> note) & 1 == 1))
-})
-
-spec fn holds(hand: [Note], chord: Chord) -> Bool {
-  every note in chord.notes { hand.has(note) }
-}
 
 // Returns the chord to play, or none to pass.
 pub fn choose(level: Level, top: Chord, hand: [Note]) -> Chord? uses Random {
@@ -36,13 +28,6 @@ fn burden(hand: [Note], chord: Chord) -> (Int, Int) {
   // A play sheds four cards at most, and only one copy of a note.
   plays = max(copies.sum().ceil_div(4), copies.max() else panic("the circle has notes"))
   (plays, -copies.count(count => count > 0))
-}
-
-// Each chord is listed once, however many copies of its notes the hand has.
-fn chords_in(hand: [Note]) -> List<Chord> {
-  claim every chord in result { holds(hand, chord) }
-
-  all_chords.filter(chord => chord.notes.all(note => hand.has(note)))
 }
 
 fn shuffled(take choices: List<Chord>) -> List<Chord> {

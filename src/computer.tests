@@ -46,15 +46,6 @@ test "easy and normal favor no chord, however many copies of its notes they hold
   }
 }
 
-test "a computer player finds each chord that it holds, once" {
-  all = every_chord()
-  for bits in 0..1 << 12 {
-    notes = helpers.every_note.filter(note => (bits >> note) & 1 == 1)
-    expect chords_in(notes.reversed() + notes)
-      == all.filter(one => one.notes.all(note => (bits >> note) & 1 == 1))
-  }
-}
-
 test "no level passes while it holds a rising chord, and only easy plays any other" (
   level: Level,
   top: Chord,
