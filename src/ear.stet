@@ -49,6 +49,25 @@ pub fn hear(before: Chord, after: Chord) -> Hearing {
   }
 }
 
+// No pairing moves less than this, since each note of either chord has to go at least as far as the
+// other's nearest note. It's far quicker to work out than a hearing.
+pub fn travel_floor(before: Chord, after: Chord) -> Int {
+  max(
+    before.notes.sum(note => distance_to(after, note)),
+    after.notes.sum(note => distance_to(before, note)),
+  )
+}
+
+fn distance_to(chord: Chord, note: Note) -> Int {
+  var nearest = 6
+  for other in chord.notes {
+    apart = (other - note).abs()
+    nearest = min(nearest, min(apart, circle - apart))
+  }
+
+  nearest
+}
+
 // Tries each way to give a partner to each note of the larger chord, which is a few hundred.
 fn pairings(before: Chord, after: Chord) -> List<Pairing> {
   claim every pairing in result { is_pairing(pairing, before, after) }

@@ -63,6 +63,7 @@ fn expect_as_model(before: Chord, after: Chord) {
   expect (hearing.verdict() == :rose) == rises.all(rise => rise > 0)
   expect (hearing.verdict() == :fell) == rises.all(rise => rise < 0)
   expect travel(hearing.lowest) == least and travel(hearing.highest) == least
+  expect least is some(moved) and travel_floor(before, after) <= moved
   expect net(hearing.lowest) == rises.min() and net(hearing.highest) == rises.max()
 }
 

@@ -2,19 +2,27 @@
 import ./chords { Chord, Note, chords_in }
 import ./ear
 
-// Of the chords in the hand that rise, returns the one that's easiest to hear. That's the one that
-// moves least, then the one with fewer notes, and then the lower.
-pub fn easiest_rise(top: Chord, hand: [Note]) -> Chord? {
-  rises = chords_in(hand).filter_map(chord => {
-    hearing = ear.hear(top, chord)
-    if hearing.verdict() == :rose {
-      Rise { chord, moves: ear.travel(hearing.lowest) }
-    } else {
-      none
-    }
-  })
+data Rise { chord: Chord, moves: Int }
 
-  rises.min_by(rise => (rise.moves, rise.chord.notes.size, rise.chord.notes))?.chord
+// Of the chords in the hand that rise, returns the one that's easiest to hear.
+pub fn easiest_rise(top: Chord, hand: [Note]) -> Chord? {
+  // Hearing every chord of a large hand would hold up all the tables. So the likeliest are heard
+  // first, and those that have to move further than the best so far aren't heard at all.
+  choices = chords_in(hand).sorted_by(chord => ear.travel_floor(top, chord))
+  var best: Rise? = none
+  for chord in choices {
+    if best is some(found) and found.moves < ear.travel_floor(top, chord) { break }
+    hearing = ear.hear(top, chord)
+    if hearing.verdict() != :rose { continue }
+    rise = Rise { chord, moves: ear.travel(hearing.lowest) }
+    if best is some(found) and not rise.is_easier_than(found) { continue }
+    best = rise
+  }
+
+  best?.chord
 }
 
-data Rise { chord: Chord, moves: Int }
+fn Rise.is_easier_than(self, other: Rise) -> Bool {
+  (@moves, @chord.notes.size, @chord.notes)
+    < (other.moves, other.chord.notes.size, other.chord.notes)
+}
