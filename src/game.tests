@@ -26,6 +26,11 @@ pub fn with_other_secrets(game: Game, viewer: Int?, shown: [Note], drawn: Size) 
 
 pub fn change_next_card(edit game: Game, note: Note) { game.stock[game.stock.size - 1] = note }
 
+pub fn change_cards(edit game: Game, movers_hand: Str, stock: Str) {
+  game.seats[game.turn].hand = notes_of(movers_hand)
+  game.stock = notes_of(stock)
+}
+
 fn Game.hand(self, at: Int) -> Text { chords.spell(@seats[at].hand.sorted()) }
 
 fn Game.all_cards(self) -> List<Note> {

@@ -3,7 +3,7 @@
 import clock { FakeRandom }
 import ./chords { Chord, Note }
 import ./computer { Level }
-import ./game { with_other_secrets }
+import ./game { change_cards, with_other_secrets }
 import ./helpers
 import ./room { game_in, replace_game }
 
@@ -154,6 +154,8 @@ test "nothing that a client is sent depends on the stock's cards, or on another'
     "chord fell",
     "chord hovered",
     "passes",
+    "could have played",
+    "held no chord",
     "full lap",
     "too few for a chord",
     "calls time",
@@ -295,6 +297,7 @@ test "each client has its own seat and hand, and hears from its own table alone"
       if step is :tick {
         turn = before.rooms.at(before.room_of(client)).computer_turn()
         expect turn is not none and not text.contains("You drew")
+        expect not text.contains("could have played") and not text.contains("held no chord")
       } else if client != actor {
         room_name = before.room_of(client)
         expect actor is some(id)
@@ -389,4 +392,65 @@ test "32 KB may wait for a client, and after that it skips to the latest news" {
   for text in [backlog, "y", "z"] { hall.tell(edit tx, client, text) }
   expect hall.take_outbox(client)
     == Outbox { text: "You fell behind, and missed some news. Type look to see the table.\nyz" }
+}
+
+// Client 1 is ann, who has the turn against normal-1, with C E G on the table. She'll draw A first.
+fn ann_holding(hand: Str, stock: Str = "D D B A") -> Hall {
+  var hall = full_hall()
+  for command in [Command.join("ann", "main"), :bot(:normal), :start] {
+    _ = hall.take_step(:command(1, command))
+  }
+
+  var running = game_in(hall.rooms.at("main")) else panic("a game is running")
+  change_cards(edit running, hand, stock)
+  replace_game(edit hall.rooms.at_to_edit("main"), running)
+  hall
+}
+
+fn Hall.reply_to_ann(edit self, line: Str) -> Text {
+  @take_step(:command(1, commands.parse(line)))[1]
+}
+
+test "a pass says what would have risen, from the hand as it was before the draw" {
+  (hand, line) = each(
+    ("C# F G#", "ann could have played C# F G#."),
+    ("C C F", "ann held no chord that rises."),
+    ("C D E F# G", "ann could have played C F# G."),
+  )
+  var hall = ann_holding(hand)
+  expect hall.reply_to_ann("pass")
+    .starts_with("ann passes, and draws a card.\n{line}\nYou drew A.\n\nnormal-1 to rise")
+}
+
+test "so does a fall" {
+  var hall = ann_holding("D# F# B")
+  expect hall.reply_to_ann("D# F# B").contains("""
+    ann takes it back, and draws 2 cards.
+    ann held no chord that rises.
+    You drew B A.
+    """)
+}
+
+test "so does a hover" {
+  var hall = ann_holding("C E F G A")
+  expect hall.reply_to_ann("C E G").contains("""
+    ann takes it back, and draws 1 card.
+    ann could have played C F G.
+    You drew A.
+    """)
+}
+
+test "a refused move doesn't say what would have risen, and nor does a rise" {
+  var hall = ann_holding("C# F G# B")
+  expect hall.reply_to_ann("C E G") == "You don't hold C.\n"
+  reply = hall.reply_to_ann("C# F G#")
+  expect reply.contains("the chord rose.")
+  expect not reply.contains("could have played") and not reply.contains("held no chord")
+}
+
+test "a move that empties the stock still says what would have risen" {
+  (hand, move, rise) = each(("C F A", "pass", "C F A"), ("C D# F# A B", "D# F# B", "C D# A"))
+  var hall = ann_holding(hand, stock: "D")
+  expect hall.reply_to_ann(move)
+    .contains("card.\nann could have played {rise}.\nYou drew D.\n\nThe stock has run out")
 }

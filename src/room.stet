@@ -4,6 +4,7 @@ part lemmas/secrecy
 import ./chords { Chord, Note }
 import ./computer { Level }
 import ./game { Game, max_players, min_players }
+import ./hindsight { easiest_rise }
 import ./shuffler { Shuffler }
 import ./wording
 
@@ -26,8 +27,13 @@ pub data ComputerTurn {
   due: MonotonicTime,
 }
 
-// A play or a pass: the game after it, what the table hears of it, and the cards that it drew.
-data Move { game: Game, news: Text, drawn: List<Note> }
+// A play or a pass.
+data Move {
+  game: Game,        // as the move leaves it
+  news: Text,        // what the table hears
+  hindsight: Text?,  // what would have risen, unless this move did
+  drawn: List<Note>,
+}
 
 pub type Room {
   name: Text,
@@ -275,7 +281,8 @@ fn play_move(before: Game, name: Str, chord: Chord) -> Move {
   news = "{name} plays {chord}.\n"
     + wording.comparison(before.top, chord, outcome.hearing)
     + wording.consequence(name, outcome.hearing, outcome.drawn.size, outcome.completes_lap)
-  Move { game: after, news, drawn: outcome.drawn }
+  hindsight = if outcome.hearing.verdict() == :rose { none } else { look_back(before) }
+  Move { game: after, news, hindsight, drawn: outcome.drawn }
 }
 
 pub fn Room.pass(edit self, client: ClientId, now: MonotonicTime) -> List<Message> {
@@ -291,7 +298,13 @@ pub fn Room.pass(edit self, client: ClientId, now: MonotonicTime) -> List<Messag
 fn pass_move(before: Game, name: Str) -> Move {
   var after = copy before
   drawn = after.pass(name)
-  Move { game: after, news: "{name} passes, and draws a card.\n", drawn }
+  news = "{name} passes, and draws a card.\n"
+  Move { game: after, news, hindsight: look_back(before), drawn }
+}
+
+// Says what the mover could have played, from the game as it was before they drew.
+fn look_back(before: Game) -> Text {
+  wording.hindsight(before.mover(), easiest_rise(before.top, before.seats[before.turn].hand))
 }
 
 // Returns none unless it's a computer player's turn.
@@ -359,9 +372,11 @@ fn Room.finish_move(
   messages
 }
 
-// Everyone hears the news, but only the mover sees which cards were drawn.
+// Everyone hears the news, but only the mover sees what would have risen, and which cards were
+// drawn.
 fn move_messages(members: [Member], mover: ClientId, move: Move) -> List<Message> {
   var messages = announce(members, move.news)
+  if move.hindsight is some(text) { messages.push(Message { to: mover, text }) }
   if not move.drawn.is_empty() {
     messages.push(Message { to: mover, text: "You drew {chords.spell(move.drawn)}.\n" })
   }

@@ -57,6 +57,7 @@ test "a player sees their hand below the table's chord, and then each pairing" {
     From C F A to E G# B, the chord fell.
       C>B -1, F>E -1, A>G# -1  (moves 3, net -3)
     bob takes it back, and draws 2 cards.
+    bob could have played C# F A.
     You drew {room.newest_cards(1, 2)}.
 
     ann to rise from C F A.
@@ -115,6 +116,7 @@ test "the table is told what a hover or a pass costs" {
     """
   expect heard_by(1, room.pass(1, now())) == """
     b passes, and draws a card.
+    b held no chord that rises.
     You drew A.
 
     c to rise from C E G.
@@ -188,4 +190,26 @@ fn bobs_transcript(hidden: [Note; 16]) -> Text {
 
 test "what bob is told doesn't depend on the cards that ann holds or draws" (hidden: [Note; 16]) {
   expect bobs_transcript(hidden) == bobs_transcript([0; 16])
+}
+
+test "only the mover hears what would have risen, and the game goes on as it would without that" (
+  hand: List<Note>,
+  choice: Chord?,
+) {
+  before = game_with([chords.spell(hand + (choice?.notes else [0])), "D E F", "B B B"])
+  var room = room_with(before), expected = copy before, has_risen = false
+  messages = if choice is some(played) {
+    has_risen = expected.play("a", played).hearing.verdict() == :rose
+    room.play(0, played, now())
+  } else {
+    _ = expected.pass("a")
+    room.pass(0, now())
+  }
+
+  expect if expected.is_over() { room.running is none } else { room.running == expected }
+  for client in 0..3 {
+    news = heard_by(client, messages)
+    expect news.count("could have played") + news.count("held no chord")
+      == if client == 0 and not has_risen { 1 } else { 0 }
+  }
 }

@@ -73,6 +73,12 @@ pub fn consequence(player: Str, hearing: Hearing, drawn: Size, completes_lap: Bo
   if completes_lap { "*** {player} completes a full lap! ***\n{refill}" } else { refill }
 }
 
+// It tells of the player's hand, so it's for them alone.
+pub fn hindsight(player: Str, rise: Chord?) -> Text {
+  chord = rise else return "{player} held no chord that rises.\n"
+  "{player} could have played {chord}.\n"
+}
+
 // What anyone at the table may know.
 pub fn status(game: Game) -> Text {
   "\n{game.mover()} to rise from {game.top}.\n{standings(game)}"
