@@ -51,9 +51,48 @@ Chord is Shown {
   fn text(self) -> Text { spell(@notes) }
 }
 
-const all_chords: List<Chord> = List.filled_by(1 << circle, bits => bits).filter_map(bits => {
-  Chord.of(List.filled_by(circle, note => Note(note)).filter(note => (bits >> note) & 1 == 1))
-})
+// Every chord, in order of its highest note, then of the next highest, and so on.
+type Catalog { chords: List<Chord> }
+  claim every chord: Chord { @chords.has(chord) }
+
+const catalog: Catalog = Catalog.new()
+
+fn Catalog.new() -> Catalog {
+  notes = List.filled_by(circle, note => Note(note))
+  chords = notes.flat_map(high => notes[..high].flat_map(middle => topped_by(middle, high)))
+  prove every chord: Chord { chords.has(chord) } by {
+    (middle, high) = (chord.notes[chord.notes.size - 2], chord.notes[chord.notes.size - 1])
+    prove notes[high] == high and notes[..high][middle] == middle
+  }
+
+  Catalog { chords }
+}
+
+// The chords whose two highest notes are these.
+fn topped_by(middle: Note, high: Note) -> List<Chord> {
+  require middle < high
+  claim every chord: Chord {
+    if chord.notes[chord.notes.size - 2] == middle and chord.notes[chord.notes.size - 1] == high {
+      result.has(chord)
+    }
+  }
+
+  var found = List<Chord>()
+  for low in 0..middle {
+    invariant every chord: Chord {
+      if chord.notes[chord.notes.size - 3] < low
+          and chord.notes[chord.notes.size - 2] == middle
+          and chord.notes[chord.notes.size - 1] == high {
+        found.has(chord)
+      }
+    }
+
+    found.push(Chord { notes: [low, middle, high] })
+    found += List.filled_by(low, bass => Chord { notes: [bass, low, middle, high] })
+  }
+
+  found
+}
 
 pub spec fn holds(hand: [Note], chord: Chord) -> Bool {
   every note in chord.notes { hand.has(note) }
@@ -62,6 +101,9 @@ pub spec fn holds(hand: [Note], chord: Chord) -> Bool {
 // Each chord is listed once, however many copies of its notes the hand has.
 pub fn chords_in(hand: [Note]) -> List<Chord> {
   claim every chord in result { holds(hand, chord) }
+  claim every chord: Chord {
+    if holds(hand, chord) { result.has(chord) }
+  }
 
-  all_chords.filter(chord => chord.notes.all(note => hand.has(note)))
+  catalog.chords.filter(chord => chord.notes.all(note => hand.has(note)))
 }

@@ -1,5 +1,5 @@
 // Hears whether a chord rose, fell or hovered, by pairing the old notes with the new.
-part lemmas/pairings, lemmas/laws
+part lemmas/pairings, lemmas/floor, lemmas/laws
 
 import ./chords { Chord, Note, circle }
 
@@ -52,6 +52,12 @@ pub fn hear(before: Chord, after: Chord) -> Hearing {
 // No pairing moves less than this, since each note of either chord has to go at least as far as the
 // other's nearest note. It's far quicker to work out than a hearing.
 pub fn travel_floor(before: Chord, after: Chord) -> Int {
+  claim every pairing: Pairing {
+    if is_pairing(pairing, before, after) { result <= total_movement(pairing) }
+  } by {
+    every_note_moves(pairing, before, after)
+  }
+
   max(
     before.notes.sum(note => distance_to(after, note)),
     after.notes.sum(note => distance_to(before, note)),
@@ -59,6 +65,10 @@ pub fn travel_floor(before: Chord, after: Chord) -> Int {
 }
 
 fn distance_to(chord: Chord, note: Note) -> Int {
+  claim never panics
+  claim 0 <= result <= 6
+  claim every other in chord.notes { result <= (other - note).abs() <= 12 - result }
+
   var nearest = 6
   for other in chord.notes {
     apart = (other - note).abs()
