@@ -3,6 +3,7 @@ part lemmas/secrecy
 
 import ./chords { Chord, Note }
 import ./computer { Level }
+import ./ear
 import ./game { Game, max_players, min_players }
 import ./hindsight { easiest_rise }
 import ./shuffler { Shuffler }
@@ -263,6 +264,14 @@ pub fn Room.play(edit self, client: ClientId, chord: Chord, now: MonotonicTime) 
   claim if succeeds { @keeps_other_hands(old self, client) } else { self == old self }
   claim if succeeds { @turn_began == now }
 
+  // After a fall or a hover, they're told what would have risen from the hand that they had.
+  claim if succeeds
+      and old @running is some(was)
+      and not ear.rises(was.top, chord)
+      and easiest_rise(was.top, was.seats[was.turn].hand) returns rise {
+    result.has(Message { to: client, text: wording.hindsight(was.mover(), rise) })
+  }
+
   // The room adds nothing to the move, which lemmas/secrecy relies on.
   claim if succeeds
       and old @running is some(was)
@@ -289,6 +298,13 @@ pub fn Room.pass(edit self, client: ClientId, now: MonotonicTime) -> List<Messag
   claim succeeds == (old self).is_turn_of(client)
   claim if succeeds { @keeps_other_hands(old self, client) } else { self == old self }
   claim if succeeds { @turn_began == now }
+
+  // They're told what would have risen from the hand that they had.
+  claim if succeeds
+      and old @running is some(was)
+      and easiest_rise(was.top, was.seats[was.turn].hand) returns rise {
+    result.has(Message { to: client, text: wording.hindsight(was.mover(), rise) })
+  }
 
   name = @members[@seat_of(client)].name
   running = @running else fail Refusal.not_started
