@@ -37,6 +37,17 @@ Each rise adds its net steps to a climb that everyone shares. Whoever brings tha
 lap, and plays again. If you're left with one or two cards, you draw back up to three. The first
 with no cards wins.
 
+After a pass, a fall or a hover, you're told what would have risen, from your hand as it was before
+you drew. Only you read that line, since it tells of your hand.
+
+    ann passes, and draws a card.
+    ann could have played C# F G#.
+    You drew A.
+
+If nothing would have, it says `ann held no chord that rises.` If several chords would have, it names
+the one that moves least, which is the easiest to hear. In a tie, three notes come before four, and
+then the chord that's lower at the first note where they differ, spelled upward from C.
+
 | Command | What it does |
 |-|-|
 | `join NAME [TABLE]` | Seats you at a table, `main` unless you name another |
@@ -83,6 +94,9 @@ Games
 - A lap is completed, and the turn kept, exactly when a rise brings the climb to 12 or more.
 - A game is over exactly when a hand or the stock is empty, or one player is left. The winners are
   those with the fewest cards, so a player who sheds their last cards wins alone.
+- After a pass, a fall or a hover, the mover is told what would have risen. A chord that's named was
+  in their hand before the draw, rises, and comes first by the order above. "No chord" is said only
+  when there was none.
 
 Tables
 - A game's seats are always those of the table's members, in the same order. A connection plays,
@@ -91,8 +105,8 @@ Tables
   starts again with each deal, each move, and when the turn's holder leaves, but not when another does.
 - What a table tells you doesn't depend on which cards are in the stock or in another's hand, apart
   from the chords that are played and the cards that you're dealt or draw. That covers joining, the
-  deal, plays, passes, `look`, `timeout`, leaving, the ending, refusals and its line in `tables`, and
-  `bot` and `dismiss`.
+  deal, plays, passes, what would have risen, `look`, `timeout`, leaving, the ending, refusals and its
+  line in `tables`, and `bot` and `dismiss`.
 
 Computer players
 - The proofs above hold whether a seat is a person's or a computer player's.
@@ -112,6 +126,9 @@ Computer players
   dropped, as with a flood of news, is tested. If you read nothing at all for a minute, a flood can.
 - Beaten chords and a leaver's cards are shuffled into the stock. That nobody can tell where they
   went is tested. Everyone saw the chords, so a player who counts cards still learns the odds.
+- Of the line on what would have risen, the proof covers which chord is picked and who is sent it. Its
+  words, its place in the news, that a rise has none, and that it leaves the game as it would have
+  been, are tested.
 - That a connection never takes a second seat at a table is checked at run time.
 - That a computer player does move, once in each turn and within two seconds, is tested, including at
   200 tables of the built server. A server that's overloaded makes it late, as it does every reply.
@@ -127,5 +144,6 @@ odds, when they pass, and that `hard` sheds its last cards and wins its share; a
 In src/, chords and ear judge chords. game has the rules of play, and shuffler puts cards back in the
 stock. room is one table, and hall is all that connections share. commands reads lines, wording writes
 them, and talk runs a connection. computer picks a computer player's move, and pacer has it made on
-time. The longer proofs are in src/lemmas/. Against the built server, test/play.py plays 40 games at
-once, and test/computers.py times the computer players. NOTES.md has the smaller rules.
+time. hindsight finds what would have risen. The longer proofs are in src/lemmas/. Against the built
+server, test/play.py plays 40 games at once, and test/computers.py times the computer players.
+NOTES.md has the smaller rules.
