@@ -94,51 +94,60 @@ Games
 - A lap is completed, and the turn kept, exactly when a rise brings the climb to 12 or more.
 - A game is over exactly when a hand or the stock is empty, or one player is left. The winners are
   those with the fewest cards, so a player who sheds their last cards wins alone.
-- After a pass, a fall or a hover, the mover is told what would have risen. A chord that's named was
-  in their hand before the draw, rises, and comes first by the order above. "No chord" is said only
-  when there was none.
+- After a pass, a fall or a hover, the table picks the right chord to tell the mover of. It was in
+  their hand before the draw, it rises, and it's the easiest to hear, with ties broken as in "How to
+  play". None is picked only when there was none.
 
 Tables
-- A game's seats are always those of the table's members, in the same order. A connection plays,
-  passes and looks only as itself. When it leaves, nobody else loses a seat or a card.
-- Time can be called exactly when a turn has lasted three minutes, and only on its holder. The clock
-  starts again with each deal, each move, and when the turn's holder leaves, but not when another does.
-- What a table tells you doesn't depend on which cards are in the stock or in another's hand, apart
-  from the chords that are played and the cards that you're dealt or draw. That covers joining, the
-  deal, plays, passes, what would have risen, `look`, `timeout`, leaving, the ending, refusals and its
-  line in `tables`, and `bot` and `dismiss`.
+- The players in a game are always those seated at its table, in the same order. You play, pass and
+  look only as yourself. When you leave, nobody else loses a seat or a card, unless you were the last
+  person there and the table closes.
+- `timeout` works exactly when a turn has lasted three minutes or more, and only on the player whose
+  turn it is. The clock starts again with each deal, each move, and when that player leaves, but not
+  when another does.
+- Hands and the stock are secret. What a table tells you doesn't depend on which cards are in the
+  stock or in another's hand, apart from the chords that are played and the cards that you're dealt or
+  draw. That covers `join`, `bot`, `dismiss`, `start`, `play`, `pass`, `look`, `timeout`, `leave`,
+  `tables`, the line on what would have risen, and the end of a game.
 
 Computer players
 - The proofs above hold whether a seat is a person's or a computer player's.
 - A computer player chooses from its own hand, the chord on the table and chance. What it's shown
   doesn't depend on the stock, or on another's hand.
 - It plays only chords that it holds, and `normal` and `hard` play only chords that rise.
-- It makes the move that it chose, as itself, on its own turn, and at least a second into that turn.
+- When it moves, it makes the move that it chose, as itself, and at least a second into its own turn.
 - `dismiss` picks only a computer player of that name, never a person, and never during a game.
 
 ### Where the proofs stop
-- They cover calls that return. That any two chords do get a verdict is tested, for all 511,225 pairs.
-- The proof of secret hands is about one table, and the methods of Room that src/lemmas/secrecy.stet
-  lists. That the hall passes each message to its own client, and adds no secret, is tested: two halls
-  with different hidden cards take 12,000 random steps and every kind of command, and must tell a
-  client the same. Nothing checks how long a reply takes.
-- The proofs about seats cover commands. That nobody can unseat you by getting your connection
-  dropped, as with a flood of news, is tested. If you read nothing at all for a minute, a flood can.
-- Beaten chords and a leaver's cards are shuffled into the stock. That nobody can tell where they
-  went is tested. Everyone saw the chords, so a player who counts cards still learns the odds.
-- Of the line on what would have risen, the proof covers which chord is picked and who is sent it. Its
-  words, its place in the news, that a rise has none, and that it leaves the game as it would have
-  been, are tested.
-- That a connection never takes a second seat at a table is checked at run time.
-- That a computer player does move, once in each turn and within two seconds, is tested, including at
-  200 tables of the built server. A server that's overloaded makes it late, as it does every reply.
-- A computer player's moves can hint at its hand, as a person's do. If it passes, it has no rising chord.
+The proofs don't rule out a crash or a hang. They also end at what one table decides, before that's
+put into words and sent. These are only tested:
 
-These are only tested too: reading commands and wording replies, including the names of the winners
-and the news of a refill; that a table keeps the game as each move leaves it, and is told the right
-time; matching a socket to its client and its table, and that it hears from no other table; who leads
-the next game; the list of tables; slow, quiet or lost connections; computer players' names, their
-odds, when they pass, and that `hard` sheds its last cards and wins its share; and closing a table.
+- **Words.** Reading what you type, and wording every reply. That includes the verdict, the winners'
+  names, and naming the chord that would have risen or saying that there was none.
+- **Delivery.** That each message reaches only the player it's for, with no secret added and no news
+  from another table. That includes refusals such as "You don't hold F", which tell of a hand. In one
+  test, two servers with different hidden cards must tell a player the same for 12,000 random steps.
+- **Verdicts.** That any two chords do get one. All 511,225 pairs are tried.
+- **What would have risen.** The line's place in the news, that a rise has none, and that it changes
+  nothing in the game.
+- **Shuffling back.** That nobody can tell where beaten chords or a leaver's cards went in the stock.
+- **Running a table.** That it keeps the game as the deal and each move leave it, and knows the right
+  time. Also who leads the next game, the list of tables, and closing a table.
+- **Connections.** Matching each to its player and table, and handling slow, quiet or lost ones. That
+  nobody can unseat you by flooding you with news, so long as you go on reading.
+- **Computer players.** That one does move, once in each turn and within two seconds, even at 200
+  tables. Also their names, their odds, when they pass, and that `hard` sheds its last cards and wins
+  its share.
+
+That a connection never takes a second seat at a table is checked each time someone sits down.
+
+These can still happen:
+
+- If you read nothing at all for a minute, a flood of news can cost you your connection and your seat.
+- An overloaded server can make any reply late, and a computer player's move too.
+- Others can guess at your cards. Everyone sees the beaten chords, so counting cards gives the odds.
+  Moves hint at a hand too: a computer player passes only when it has no rising chord.
+- How long a move takes depends slightly on the hand. No proof or test covers what that gives away.
 
 ## Where things are
 In src/, chords and ear judge chords. game has the rules of play, and shuffler puts cards back in the
@@ -146,4 +155,4 @@ stock. room is one table, and hall is all that connections share. commands reads
 them, and talk runs a connection. computer picks a computer player's move, and pacer has it made on
 time. hindsight finds what would have risen. The longer proofs are in src/lemmas/. Against the built
 server, test/play.py plays 40 games at once, and test/computers.py times the computer players.
-NOTES.md has the smaller rules.
+NOTES.md has the smaller rules, and REVIEWS.md says what reviewers tried.
