@@ -108,7 +108,7 @@ Tables
 - Hands and the stock are secret. What a table tells you doesn't depend on which cards are in the
   stock or in another's hand, apart from the chords that are played and the cards that you're dealt or
   draw. That covers `join`, `bot`, `dismiss`, `start`, `play`, `pass`, `look`, `timeout`, `leave`,
-  `tables`, the line on what would have risen, and the end of a game.
+  the table's own line in `tables`, the line on what would have risen, and the end of a game.
 
 Computer players
 - The proofs above hold whether a seat is a person's or a computer player's.
