@@ -1,11 +1,16 @@
 #!/usr/bin/env python3
-"""Times the welcome for a crowd of 450, who come a second after a busy connection has hung up."""
+"""Times the welcome for a crowd of 450, who come a second after others have typed a great deal."""
 import asyncio
+import random
 import time
 
 from driver import connect, fresh_server
 
 CROWD = 450
+COMMANDS = [
+    "help", "tables", "compare C E G B to D F A C", "join ann", "bot hard", "dismiss hard-1",
+    "start", "C F A", "pass", "look", "timeout", "leave", "dance",
+]
 
 
 async def arrive(port, delay):
@@ -25,6 +30,24 @@ async def welcome_crowd(port, history):
         client.close()
 
 
+async def type_at_random(port, rng, lines, batch):
+    client = await connect(port)
+    for _ in range(lines // batch):
+        typed = "".join(f"{command}\n" for command in rng.choices(COMMANDS, k=batch))
+        await client.ask(typed + "bot wizard\n", "The levels are")
+    return client
+
+
+async def try_history(rng, connections, batch):
+    lines, hangs_up = rng.randrange(5000, 20000) // connections, rng.random() < 0.5
+    async with fresh_server() as port:
+        typists = [type_at_random(port, rng, lines, batch) for _ in range(connections)]
+        clients = await asyncio.gather(*typists)
+        for client in clients if hangs_up else []:
+            client.close()
+        await welcome_crowd(port, f"{connections} x {lines} lines, {batch} at a time")
+
+
 async def main():
     async with fresh_server() as port:
         ann = await connect(port)
@@ -33,6 +56,11 @@ async def main():
             await ann.ask("look\n")
         ann.close()
         await welcome_crowd(port, "3,000 looks")
+
+    rng = random.Random(1)
+    for connections in (1, 8):
+        for batch in (1, 500):
+            await try_history(rng, connections, batch)
 
 
 asyncio.run(asyncio.wait_for(main(), 120))
