@@ -77,6 +77,7 @@ Tables and connections
 - A table has no host or password. Anyone may sit at a waiting table, and anyone seated may `start`.
 - A player's second connection may `compare` during their game.
 - There's no limit on players or tables but the machine's, and none for each address.
+- A newcomer is welcomed within a second, whatever was typed before they came.
 - Names of people and tables are 1 to 16 ASCII letters or digits, and are shown in lower case. A
   person's name only has to be unique at their table.
 - `tables` lists the first 20 by name, full ones included, and counts the rest.

@@ -155,4 +155,5 @@ stock. room is one table, and hall is all that connections share. commands reads
 them, and talk runs a connection. computer picks a computer player's move, and pacer has it made on
 time. hindsight finds what would have risen. The longer proofs are in src/lemmas/. Against the built
 server, test/play.py plays 40 games at once, and test/computers.py times the computer players.
+test/welcome.py times the welcome for a crowd.
 NOTES.md has the smaller rules, and REVIEWS.md says what reviewers tried.

@@ -12,6 +12,9 @@ const max_line_size = 256
 pub const options: listener.Options = listener.Options {
   idle_timeout: 1h,  // A player may wait a long time for others, with nothing to type.
   shutdown_timeout: 4s,
+  // With the queue, one long session makes the listener expect costly newcomers, and hold them
+  // back.
+  queues_new_callers: false,
   files_per_connection: 0,
   memory_per_connection: 3 * hall.max_outbox_size,
   limits: tasks.Limits { cpu: :per_slice(10s), memory: 8 << 20 },
