@@ -320,6 +320,39 @@ test "each client has its own seat and hand, and hears from its own table alone"
   expect hands_shown > 500
 }
 
+// What `tables` should say, worked out from every room.
+fn Hall.slow_listing(self) -> Text {
+  names = @rooms.keys_where((_, room) => not room.is_playing()).sorted()
+  if names.is_empty() {
+    return "No table is waiting for players. Start one with: join NAME\n"
+  }
+
+  lines = names.first_items(20).map(name => @rooms.at(name).summary()).join("")
+  if names.size > 20 { "{lines}And {names.size - 20} more.\n" } else { lines }
+}
+
+test "tables always shows the first twenty waiting tables as they are now, and counts the rest"
+    with Random = FakeRandom {} {
+  (crowd, moves_in_ten) = each((6, 10), (60, 7))
+  var hall = Hall {}, counts = Set<Int>()
+  for _ in 0..crowd { _ = hall.connect() }
+  for _ in 0..4000 {
+    client = pick(hall.clients.keys().sorted())
+    step: Step = match Random.below(10) {
+      0 => :command(client, :join("p{client}", "t{Random.below(crowd)}"))
+      1 => hall.choose_mixed_step(is_skilled: true)
+      else => hall.choose_step(is_skilled: true, moves_in_ten)
+    }
+
+    if step is :command(mover, _) and not hall.clients.has(mover) { continue }
+    hall.apply(step)
+    expect hall.listing() == hall.slow_listing()
+    counts.add(hall.rooms.count((_, room) => not room.is_playing()))
+  }
+
+  expect counts.has_all(Set.of(if crowd > 20 { [19, 20, 21] } else { [0, 1, 2] }))
+}
+
 fn Hall.has_turn(self, client: ClientId) -> Bool {
   @clients.at(client).room is some(name)
     and game_in(@rooms.at(name)) is some(running)

@@ -10,6 +10,13 @@ from driver import connect, fresh_server
 
 CROWD = 10_000
 
+# The other commands that find, open, change or close a table, alone and mixed with asking for the
+# list. Everyone ends up as they began.
+LINES = [
+    "look", "bot", "dismiss easy-1", "leave", "join p t{0}", "leave\njoin p t{0}\ntables",
+    "leave\ntables\njoin p t{0}", "bot\ntables\ndismiss easy-1",
+]
+
 
 class Crowd:
     """These are plain sockets, since asyncio would take longer over them than the server does."""
@@ -63,6 +70,8 @@ async def main():
         tables = {"home"} | {f"t{number}" for number in range(CROWD)}
 
         assert set(await time_look(ann, crowd, "tables\n", " more.\n")) == {listing(tables)}
+        for line in LINES:
+            await time_look(ann, crowd, f"{line}\nbot wizard\n", "normal and hard.\n")
         await expect_list(onlooker, tables, "home", "t1013", 9981)
 
         await ann.ask("bot\nstart\n", "Your turn.")
