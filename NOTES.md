@@ -26,6 +26,8 @@
     risen. I'm told that I held no chord that rises only when there was none.
 14. Being told what would have risen changes nothing in the game: the same cards are drawn, and the
     same player moves next.
+15. `tables` always shows the first 20 waiting tables by name, as they are now, and counts the rest
+    exactly.
 
 ## Other rules
 Chords
@@ -80,7 +82,8 @@ Tables and connections
 - A newcomer is welcomed within a second, whatever was typed before they came.
 - Names of people and tables are 1 to 16 ASCII letters or digits, and are shown in lower case. A
   person's name only has to be unique at their table.
-- `tables` lists the first 20 by name, full ones included, and counts the rest.
+- `tables` lists full tables too. Even when 10,000 people type it at once, another player is answered
+  within a second.
 - A client is disconnected after an hour without typing, for a line of over 256 bytes, or once its
   connection has been full for a minute with nothing read.
 - When over 32 KB of messages would be waiting for a client, it skips to the latest, and is told so.

@@ -151,9 +151,10 @@ These can still happen:
 
 ## Where things are
 In src/, chords and ear judge chords. game has the rules of play, and shuffler puts cards back in the
-stock. room is one table, and hall is all that connections share. commands reads lines, wording writes
+stock. room is one table, hall is all that connections share, and directory keeps its waiting tables in
+order. commands reads lines, wording writes
 them, and talk runs a connection. computer picks a computer player's move, and pacer has it made on
 time. hindsight finds what would have risen. The longer proofs are in src/lemmas/. Against the built
 server, test/play.py plays 40 games at once, and test/computers.py times the computer players.
-test/welcome.py times the welcome for a crowd.
+test/welcome.py times the welcome for a crowd, and test/tables.py has 10,000 people type at once.
 NOTES.md has the smaller rules, and REVIEWS.md says what reviewers tried.

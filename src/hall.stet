@@ -4,6 +4,7 @@ import shared_state { PriorityQueue, SharedState, Table, Tx, Visitor }
 import tasks
 import ./commands { Command }
 import ./computer
+import ./directory { Directory }
 import ./ear
 import ./game
 import ./room { ClientId, Message, Refusal, Room }
@@ -27,6 +28,7 @@ pub shared port Shared = SharedState<Hall>
 pub type Hall {
   clients: Table<ClientId, Client> = Table(),
   rooms: Table<Text, Room> = Table(),
+  waiting: Directory = Directory(),                                // the rooms that have no game on
   alarms: PriorityQueue<(MonotonicTime, Text)> = PriorityQueue(),  // when to wake which room
   last_id: ClientId = 0,
 }
@@ -204,7 +206,7 @@ fn Hall.unseat(edit self, edit tx: Tx, client: ClientId, room_name: Text) {
 }
 
 // Every change to a room ends here, so that none can leave a computer player's turn without an
-// alarm.
+// alarm, or the list of waiting rooms out of date.
 fn Hall.follow_up(edit self, edit tx: Tx, room_name: Str, messages: [Message]) {
   if not @rooms.at(room_name).has_people() {
     @rooms.remove(room_name)
@@ -213,6 +215,7 @@ fn Hall.follow_up(edit self, edit tx: Tx, room_name: Str, messages: [Message]) {
     tx.wake_all(alarm_set)
   }
 
+  @waiting.set(room_name, is_listed: @rooms.get(room_name) is some(room) and not room.is_playing())
   @deliver(edit tx, messages)
 }
 
@@ -228,11 +231,10 @@ fn Hall.deliver(edit self, edit tx: Tx, messages: [Message]) {
 }
 
 fn Hall.listing(self) -> Text {
-  names = @rooms.keys_where((_, room) => not room.is_playing()).sorted()
-  if names.is_empty() {
+  if @waiting.size == 0 {
     return "No table is waiting for players. Start one with: join NAME\n"
   }
 
-  lines = names.first_items(max_listed).map(name => @rooms.at(name).summary()).join("")
-  if names.size > max_listed { "{lines}And {names.size - max_listed} more.\n" } else { lines }
+  lines = @waiting.first_names(max_listed).map(name => @rooms.at(name).summary()).join("")
+  if @waiting.size > max_listed { "{lines}And {@waiting.size - max_listed} more.\n" } else { lines }
 }
