@@ -1,0 +1,74 @@
+// Floods and slow readers, against the real main on a simulated network and clock. These clients
+// have sockets of their own, since a scene's can't type without reading, or read slowly.
+import net
+import tasks
+import server/scenarios { wait }
+import ./main
+
+fn with_server(scenario: fn()) {
+  scenarios.run(main.main, settings: ["--listen", "127.0.0.1:8090"], scenario)
+}
+
+fn dial() -> net.Conn {
+  net.connect("127.0.0.1", 8090) catch e { panic("{e}") }
+}
+
+fn type_in(client: net.Conn, text: Str) { expect Net.write(client, text) is :sent }
+
+// Returns all that arrives, until there's a pause.
+fn receive(client: net.Conn) -> Text {
+  var bytes = List<u8>()
+  while tasks.limit_waits(50ms, () => Net.read(client, edit bytes, 1 << 16)) is :ok(_) {}
+  bytes.utf8_lossy()
+}
+
+fn send(client: net.Conn, text: Str) -> Text {
+  type_in(client, text)
+  receive(client)
+}
+
+fn seat(name: Str) -> net.Conn {
+  client = dial()
+  expect send(client, "join {name}\n").contains("{name} sits down")
+  client
+}
+
+// Floods the main table with 5,000 pairs of join and leave, and then deals a game there.
+fn flood_and_deal() -> net.Conn {
+  eve = dial()
+  for _ in 0..25 {
+    expect send(eve, "join eve\nleave\n".repeat(200)).count("eve leaves the table") == 200
+  }
+
+  expect send(eve, "join eve\nstart\n").contains("ann to rise from C E G.")
+  eve
+}
+
+test "a player whom a flood has put behind has her move taken at once" with scenarios {
+  pause = each(5s, 150s)
+  with_server(() => {
+    ann = seat("ann")
+    eve = flood_and_deal()
+    wait(pause)
+    type_in(ann, "pass\n")
+    expect receive(eve).starts_with("ann passes, and draws a card.\n")
+    wait(2m)
+    expect send(eve, "look\n").contains("Cards: ann 15, eve 14\n")
+  })
+}
+
+test "a player who reads nothing of a flood still has three minutes" with scenarios {
+  with_server(() => {
+    _ann = seat("ann")
+    eve = flood_and_deal()
+    wait(170s)
+    expect send(eve, "timeout\n") == "This turn has 10 seconds to go.\n"
+    wait(11s)
+    expect send(eve, "timeout\n").starts_with("""
+      eve calls time on ann.
+      ann leaves the table.
+
+      Everyone else has left. eve wins!
+      """)
+  })
+}
