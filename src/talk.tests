@@ -1,6 +1,7 @@
 // Floods and slow readers, against the real main on a simulated network and clock. These clients
 // have sockets of their own, since a scene's can't type without reading, or read slowly.
 import net
+import random
 import tasks
 import server/scenarios { wait }
 import ./main
@@ -70,5 +71,60 @@ test "a player who reads nothing of a flood still has three minutes" with scenar
 
       Everyone else has left. eve wins!
       """)
+  })
+}
+
+// Four strangers type these lines in a random order at the main table, and now and then hang up and
+// connect again. In the end they all go, and leave no computer player behind.
+fn flood(lines: [Str], time: Duration, edit rng: random.Rng) {
+  var strangers = List.filled_by(4, _ => dial())
+  end = Clock.monotonic() + time
+  while Clock.monotonic() < end {
+    at = rng.below(4)
+    if rng.below(20) == 0 { strangers[at] = dial() }
+    typed = List.filled_by(8, _ => lines[rng.below(lines.size)]).join("\n")
+    _ = send(strangers[at], "join stranger{at}\n{typed}\n")
+    _ = tasks.sleep(500ms)
+  }
+
+  for stranger in strangers { _ = send(stranger, "leave\n") }
+  dismissals = List.filled_by(5, i => "dismiss easy-{i + 1}\n").join("")
+  _ = send(strangers[0], "join sweeper\n{dismissals}leave\n")
+}
+
+fn each_flood() -> List<Str> {
+  each<List<Str>>(
+    ["join eve", "leave"],
+    ["join eve", "start", "leave", "pass", "timeout", "look"],
+    ["bot", "bot", "dismiss easy-1", "dismiss easy-2", "leave"],
+  )
+}
+
+fn deal() -> net.Conn {
+  eve = dial()
+  expect send(eve, "join eve\nstart\n").contains("ann to rise from C E G.")
+  eve
+}
+
+test "whatever strangers have typed, a player who reads nothing keeps her seat and can move"
+    with scenarios {
+  (lines, own_lines) = (each_flood(), each(0, 50))
+  var rng = random.new(own_lines)
+  with_server(() => {
+    ann = seat("ann")
+    flood(lines, 5m, edit rng)
+    eve = deal()
+
+    // Her connection is full by now, so nothing that she asks for can be sent either.
+    type_in(ann, "look\n".repeat(own_lines))
+    wait(10s + 1s * rng.below(165))
+    expect send(eve, "timeout\n").starts_with("This turn has")
+    type_in(ann, "pass\n")
+    wait(900ms)
+    expect receive(eve).starts_with("ann passes, and draws a card.\n")
+
+    wait(59m)
+    expect send(eve, "look\n").contains("Cards: ann 15, eve 14\n")
+    expect receive(ann).size > 64 << 10
   })
 }
