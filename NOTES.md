@@ -15,8 +15,9 @@
 6. No card is ever lost or made up.
 7. Nobody else sees my hand, apart from the chords that I play, and nobody sees the order of the stock.
 8. The shuffle favors no order of the cards.
-9. My connection moves for my seat alone, and I'm unseated by another only after holding the turn for
-   three minutes.
+9. My connection moves for my seat alone. Nothing that others type can cost me my connection, or keep
+   my move from being taken. They can unseat me only by `timeout`, after I've held the turn for three
+   minutes.
 10. A computer player never cheats. Its choice depends only on its own hand, what the whole table has
     been told, and chance, and never on another's hand or the order of the stock.
 11. A computer player moves exactly once each time that the turn is its own, and at no other time, so
@@ -84,6 +85,9 @@ Tables and connections
   person's name only has to be unique at their table.
 - `tables` lists full tables too. Even when 10,000 people type it at once, another player is answered
   within a second.
-- A client is disconnected after an hour without typing, for a line of over 256 bytes, or once its
-  connection has been full for a minute with nothing read.
+- A client is disconnected after an hour without typing, or for a line of over 256 bytes.
+- If over 8 KB of answers to a client's own lines are waiting on a full connection, its next line
+  waits too. In a game that's for 20 ms at most. Otherwise it's until the client reads, and after an
+  hour with nothing read it's disconnected.
+- A client that quits, or stops sending, loses its seat at once, and has an hour to read what's left.
 - When over 32 KB of messages would be waiting for a client, it skips to the latest, and is told so.

@@ -134,7 +134,7 @@ put into words and sent. These are only tested:
 - **Running a table.** That it keeps the game as the deal and each move leave it, and knows the right
   time. Also who leads the next game, the list of tables, and closing a table.
 - **Connections.** Matching each to its player and table, and handling slow, quiet or lost ones. That
-  nobody can unseat you by flooding you with news, so long as you go on reading.
+  no flood of news costs you your connection, or holds up your move, even if you read nothing.
 - **Computer players.** That one does move, once in each turn and within two seconds, even at 200
   tables. Also their names, their odds, when they pass, and that `hard` sheds its last cards and wins
   its share.
@@ -143,7 +143,6 @@ That a connection never takes a second seat at a table is checked each time some
 
 These can still happen:
 
-- If you read nothing at all for a minute, a flood of news can cost you your connection and your seat.
 - An overloaded server can make any reply late, and a computer player's move too.
 - Others can guess at your cards. Everyone sees the beaten chords, so counting cards gives the odds.
   Moves hint at a hand too: a computer player passes only when it has no rising chord.
@@ -153,7 +152,7 @@ These can still happen:
 In src/, chords and ear judge chords. game has the rules of play, and shuffler puts cards back in the
 stock. room is one table, hall is all that connections share, and directory keeps its waiting tables in
 order. commands reads lines, wording writes
-them, and talk runs a connection. computer picks a computer player's move, and pacer has it made on
+them, outbox holds what a client has yet to be sent, and talk runs a connection. computer picks a computer player's move, and pacer has it made on
 time. hindsight finds what would have risen. The longer proofs are in src/lemmas/. Against the built
 server, test/play.py plays 40 games at once, and test/computers.py times the computer players.
 test/welcome.py times the welcome for a crowd, and test/tables.py has 10,000 people type at once.

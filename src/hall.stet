@@ -7,20 +7,19 @@ import ./computer
 import ./directory { Directory }
 import ./ear
 import ./game
+import ./outbox { Batch, Kind, Outbox }
 import ./room { ClientId, Message, Refusal, Room }
 import ./shuffler { Shuffler }
 import ./wording
 
-pub const max_outbox_size = 32 << 10  // A client that falls further behind skips ahead.
-const skipped = "You fell behind, and missed some news. Type look to see the table.\n"
 const max_listed = 20
-const output_added = tasks.Notify.new()
+const outbox_changed = tasks.Notify.new()
 pub const alarm_set = tasks.Notify.new()
 
-// If `is_last` is set, the connection ends after this text.
-pub data Outbox { text: Text = "", is_last: Bool = false }
+data Client { outbox: Outbox, room: Text? = none }
 
-data Client { outbox: Outbox = Outbox {}, room: Text? = none }
+// What changed a room.
+type Change = move | seating(by: ClientId)
 
 pub shared port Shared = SharedState<Hall>
 
@@ -41,11 +40,11 @@ fn Hall.visit_tables(edit self, edit visitor: Visitor) {
 
 pub fn new() -> SharedState<Hall> { shared_state.new(Hall {}, Hall.visit_tables) }
 
-pub fn output_signal(client: ClientId) -> tasks.Notify { output_added.derive(client) }
+pub fn outbox_signal(client: ClientId) -> tasks.Notify { outbox_changed.derive(client) }
 
 pub fn Hall.connect(edit self) -> ClientId {
   client = @new_id()
-  @clients.put(client, Client { outbox: Outbox { text: wording.welcome } })
+  @clients.put(client, Client { outbox: Outbox(wording.welcome) })
   client
 }
 
@@ -55,23 +54,30 @@ fn Hall.new_id(edit self) -> ClientId {
 }
 
 pub fn Hall.disconnect(edit self, edit tx: Tx, client: ClientId) {
-  if @clients.at(client).room is some(name) { @unseat(edit tx, client, name) }
+  @give_up_seat(edit tx, client)
   @clients.remove(client)
 }
 
-pub fn Hall.has_output(self, client: ClientId) -> Bool { @clients.at(client).outbox.text != "" }
-
-pub fn Hall.take_outbox(edit self, client: ClientId) -> Outbox {
-  replace(edit @clients.at_to_edit(client).outbox, Outbox {})
+pub fn Hall.give_up_seat(edit self, edit tx: Tx, client: ClientId) {
+  if @clients.at(client).room is some(name) { @unseat(edit tx, client, name, by: client) }
 }
 
-// Others decide how much news there is, so a backlog costs a client old news, and never its seat.
-pub fn Hall.tell(edit self, edit tx: Tx, client: ClientId, text: Str) {
-  edit outbox = @clients.at_to_edit(client).outbox
-  if outbox.is_last { return }
-  if outbox.text.size + text.size > max_outbox_size { outbox.text = skipped }
-  outbox.text.add(text)
-  tx.wake_all(output_signal(client))
+pub fn Hall.outbox(self, client: ClientId) -> read Outbox { @clients.at(client).outbox }
+
+pub fn Hall.take_outbox(edit self, edit tx: Tx, client: ClientId) -> Batch {
+  tx.wake_all(outbox_signal(client))
+  @clients.at_to_edit(client).outbox.take_batch()
+}
+
+pub fn Hall.close_outbox(edit self, edit tx: Tx, client: ClientId) {
+  @clients.at_to_edit(client).outbox.close()
+  tx.wake_all(outbox_signal(client))
+}
+
+// What comes of a client's own typing wakes nobody, since its connection picks when to send that.
+pub fn Hall.tell(edit self, edit tx: Tx, client: ClientId, text: Str, kind: Kind = :answer) {
+  @clients.at_to_edit(client).outbox.add(text, kind)
+  if kind is :move | :others_seating { tx.wake_all(outbox_signal(client)) }
 }
 
 pub fn Hall.run(edit self, edit tx: Tx, client: ClientId, command: Command) {
@@ -99,27 +105,31 @@ pub fn Hall.run(edit self, edit tx: Tx, client: ClientId, command: Command) {
       id = @new_id()
 
       // allow(slow-guard): add_computer checks that the id is new to a table of six at most.
-      @act(edit tx, client, (edit room) => room.add_computer(id, level))
+      @act(edit tx, client, :seating(client), (edit room) => room.add_computer(id, level))
     }
     :dismiss(name) => {
       room_name = @room_of(client)
-      @unseat(edit tx, @rooms.at(room_name).choose_to_dismiss(name), room_name)
+      @unseat(edit tx, @rooms.at(room_name).choose_to_dismiss(name), room_name, by: client)
     }
-    :start =>
-      @act(edit tx, client, (edit room) => room.start(game.shuffled_deck(), Shuffler(), now))
-    :play(chord) => @act(edit tx, client, (edit room) => room.play(client, chord, now))
-    :pass => @act(edit tx, client, (edit room) => room.pass(client, now))
+    :start => @act(
+      edit tx,
+      client,
+      :seating(client),
+      (edit room) => room.start(game.shuffled_deck(), Shuffler(), now),
+    )
+    :play(chord) => @act(edit tx, client, :move, (edit room) => room.play(client, chord, now))
+    :pass => @act(edit tx, client, :move, (edit room) => room.pass(client, now))
     :look => @tell(edit tx, client, @rooms.at(@room_of(client)).look(client))
     :timeout => {
       room_name = @room_of(client)
       (slow, messages) = @rooms.at(room_name).call_time(client, now)
-      @deliver(edit tx, messages)
-      @unseat(edit tx, slow, room_name)
+      @deliver(edit tx, messages, :seating(client))
+      @unseat(edit tx, slow, room_name, by: client)
     }
-    :leave => @unseat(edit tx, client, @room_of(client))
+    :leave => @unseat(edit tx, client, @room_of(client), by: client)
     :quit => {
       @tell(edit tx, client, "Goodbye.\n")
-      @clients.at_to_edit(client).outbox.is_last = true
+      @close_outbox(edit tx, client)
     }
   }
 }
@@ -167,14 +177,14 @@ pub fn Hall.move_computer(edit self, edit tx: Tx, room_name: Text) {
     panic("a computer player's move was refused")
   }
 
-  @follow_up(edit tx, room_name, messages)
+  @follow_up(edit tx, room_name, messages, :move)
 }
 
 fn Hall.room_of(self, client: ClientId) -> Text {
   @clients.at(client).room else fail Refusal.not_seated
 }
 
-fn Hall.is_playing(self, client: ClientId) -> Bool {
+pub fn Hall.is_playing(self, client: ClientId) -> Bool {
   @clients.at(client).room is some(name) and @rooms.at(name).is_playing()
 }
 
@@ -183,11 +193,12 @@ fn Hall.act<E>(
   edit self,
   edit tx: Tx,
   client: ClientId,
-  change: fn(edit Room) -> List<Message> fails E,
+  change: Change,
+  make_change: fn(edit Room) -> List<Message> fails E,
 ) {
   name = @room_of(client)
-  messages = change(edit @rooms.at_to_edit(name))
-  @follow_up(edit tx, name, messages)
+  messages = make_change(edit @rooms.at_to_edit(name))
+  @follow_up(edit tx, name, messages, change)
 }
 
 fn Hall.seat(edit self, edit tx: Tx, client: ClientId, name: Str, room_name: Str) {
@@ -196,18 +207,18 @@ fn Hall.seat(edit self, edit tx: Tx, client: ClientId, name: Str, room_name: Str
 
   // allow(slow-guard): join checks that the client is new to a table of six at most.
   messages = @rooms.get_or_insert(room_name, Room(room_name)).join(client, name)
-  @follow_up(edit tx, room_name, messages)
+  @follow_up(edit tx, room_name, messages, :seating(client))
 }
 
-fn Hall.unseat(edit self, edit tx: Tx, client: ClientId, room_name: Text) {
+fn Hall.unseat(edit self, edit tx: Tx, client: ClientId, room_name: Text, by: ClientId) {
   if edit @clients.get_to_edit(client) is some(person) { person.room = none }
   messages = @rooms.at_to_edit(room_name).leave(client, Clock.monotonic())
-  @follow_up(edit tx, room_name, messages)
+  @follow_up(edit tx, room_name, messages, :seating(by))
 }
 
 // Every change to a room ends here, so that none can leave a computer player's turn without an
 // alarm, or the list of waiting rooms out of date.
-fn Hall.follow_up(edit self, edit tx: Tx, room_name: Str, messages: [Message]) {
+fn Hall.follow_up(edit self, edit tx: Tx, room_name: Str, messages: [Message], change: Change) {
   if not @rooms.at(room_name).has_people() {
     @rooms.remove(room_name)
   } else if @rooms.at(room_name).computer_turn() is some(turn) {
@@ -216,17 +227,23 @@ fn Hall.follow_up(edit self, edit tx: Tx, room_name: Str, messages: [Message]) {
   }
 
   @waiting.set(room_name, is_listed: @rooms.get(room_name) is some(room) and not room.is_playing())
-  @deliver(edit tx, messages)
+  @deliver(edit tx, messages, change)
 }
 
-fn Hall.deliver(edit self, edit tx: Tx, messages: [Message]) {
-  claim before Hall.tell(_, _, to, text) {
+fn Hall.deliver(edit self, edit tx: Tx, messages: [Message], change: Change) {
+  claim before Hall.tell(_, _, to, text, _) {
     messages.any(message => message.to == to and message.text == text)
   }
 
   for message in messages {
     // What's meant for a computer player, such as its hand, goes nowhere.
-    if @clients.has(message.to) { @tell(edit tx, message.to, message.text) }
+    if not @clients.has(message.to) { continue }
+    kind: Kind = match change {
+      :move => :move
+      :seating(by) => if by == message.to { :own_seating } else { :others_seating }
+    }
+
+    @tell(edit tx, message.to, message.text, kind)
   }
 }
 

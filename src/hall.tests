@@ -81,11 +81,16 @@ fn Hall.apply(edit self, step: Step) {
   }
 }
 
+fn Hall.take_text(edit self, client: ClientId) -> Text {
+  var tx = Tx.for_test()
+  @take_outbox(edit tx, client).text
+}
+
 // Takes a step, and returns what each client is sent.
 fn Hall.take_step(edit self, step: Step) -> Map<ClientId, Text> {
   @apply(step)
   var sent = Map<ClientId, Text>()
-  for client in @clients.keys().sorted() { sent[client] = @take_outbox(client).text }
+  for client in @clients.keys().sorted() { sent[client] = @take_text(client) }
   sent
 }
 
@@ -200,7 +205,7 @@ fn hear_computer(take hall: Hall, room_name: Text, luck: Int) -> List<Text> {
     hall.move_computer(edit tx, room_name)
   }
 
-  hall.clients.keys().sorted().map(client => without_hand(hall.take_outbox(client).text))
+  hall.clients.keys().sorted().map(client => without_hand(hall.take_text(client)))
 }
 
 test "a computer player's move doesn't depend on the stock's cards, or on another's hand"
@@ -371,7 +376,7 @@ test "however far behind a client is, others can't end its connection, and unsea
       if step is :command(actor, _) | :reconnect(actor) and actor == client { continue }
       row = hall.clients.at(client)
       is_timed_out = step is :command(_, :timeout) and before.has_turn(client)
-      expect not row.outbox.is_last
+      expect not row.outbox.is_closed
       expect row.room == before.clients.at(client).room or is_timed_out
       longest_backlog = max(longest_backlog, row.outbox.text.size)
     }
@@ -417,14 +422,14 @@ test "a computer player moves once in each of its turns, after one to two second
 test "32 KB may wait for a client, and after that it skips to the latest news" {
   var hall = Hall {}, tx = Tx.for_test()
   client = hall.connect()
-  _ = hall.take_outbox(client)
+  _ = hall.take_outbox(edit tx, client)
   backlog = "x".repeat(32 * 1024)
   hall.tell(edit tx, client, backlog)
-  expect hall.take_outbox(client) == Outbox { text: backlog }
+  expect hall.take_outbox(edit tx, client) == Batch { text: backlog }
 
   for text in [backlog, "y", "z"] { hall.tell(edit tx, client, text) }
-  expect hall.take_outbox(client)
-    == Outbox { text: "You fell behind, and missed some news. Type look to see the table.\nyz" }
+  expect hall.take_outbox(edit tx, client)
+    == Batch { text: "You fell behind, and missed some news. Type look to see the table.\nyz" }
 }
 
 // Client 1 is ann, who has the turn against normal-1, with C E G on the table. She'll draw A first.

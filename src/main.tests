@@ -291,16 +291,16 @@ test "tables lists the first twenty by name, full ones included" with scenarios 
   })
 }
 
-test "a client that stops reading holds nobody up, and is dropped after a minute" with scenarios {
+test "a client that stops reading holds nobody up, and is dropped after an hour" with scenarios {
   with_server(() => {
     _ = send("deaf", "join deaf\n")
     for _ in 0..15 {
       expect send("bob", "join bob\nleave\n".repeat(200)).count("bob leaves the table") == 200
     }
 
-    wait(55s)
+    wait(59m)
     expect send("bob", "tables\n") == "Table main: deaf.\n"
-    wait(10s)
+    wait(5m)
     expect send("bob", "tables\n").starts_with("No table is waiting")
     expect write_bytes("deaf", "", 1s).is_closed()
   })
@@ -358,6 +358,17 @@ test "a shutdown doesn't wait for an idle player" with scenarios {
     elapsed_ms = checkpoint().at - since.at
     expect elapsed_ms < 1000
     expect receive("ann") == "The server is shutting down.\n"
+  })
+}
+
+test "a shutdown answers what has arrived, and names no winner" with scenarios {
+  with_server(() => {
+    seat(["ann", "bob"])
+    _ = send("ann", "start\n")
+    _ = receive("bob")
+    (reply, _) = tasks.all(() => send("ann", "help\n".repeat(20)), send_sigterm)
+    expect reply == wording.help.repeat(20) + "The server is shutting down.\n"
+    expect receive("bob") == "The server is shutting down.\n"
   })
 }
 

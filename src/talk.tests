@@ -5,6 +5,7 @@ import random
 import tasks
 import server/scenarios { wait }
 import ./main
+import ./wording
 
 fn with_server(scenario: fn()) {
   scenarios.run(main.main, settings: ["--listen", "127.0.0.1:8090"], scenario)
@@ -126,5 +127,65 @@ test "whatever strangers have typed, a player who reads nothing keeps her seat a
     wait(59m)
     expect send(eve, "look\n").contains("Cards: ann 15, eve 14\n")
     expect receive(ann).size > 64 << 10
+  })
+}
+
+test "a player who goes on typing is never dropped for news that she hasn't read" with scenarios {
+  var rng = random.new(1)
+  with_server(() => {
+    ann = seat("ann")
+    flood(["join eve", "leave"], 5m, edit rng)
+    for _ in 0..3 {
+      type_in(ann, "look\n")
+      wait(50m)
+    }
+
+    expect receive(ann).ends_with("Table main: ann.\n".repeat(3))
+  })
+}
+
+test "a player whose connection is full can quit at once, and read the rest later" with scenarios {
+  var rng = random.new(1)
+  with_server(() => {
+    ann = seat("ann")
+    flood(["join eve", "leave"], 5m, edit rng)
+    eve = deal()
+    type_in(ann, "quit\n")
+    expect receive(eve).starts_with("ann leaves the table.\n")
+    wait(10m)
+    expect receive(ann).ends_with("\nGoodbye.\n")
+  })
+}
+
+test "a client that types far ahead of its reading loses no answers, even once it has finished"
+    with scenarios {
+  ending = each("quit\nhelp\n", "")
+  with_server(() => {
+    ann = dial()
+    type_in(ann, "help\n".repeat(300) + ending)
+    Net.shutdown(ann)
+    wait(10m)
+    goodbye = if ending == "" { "" } else { "Goodbye.\n" }
+    expect receive(ann) == wording.welcome + wording.help.repeat(300) + goodbye
+  })
+}
+
+test "nor does a player in a game, so long as she keeps reading" with scenarios {
+  with_server(() => {
+    ann = seat("ann")
+    _eve = deal()
+    _ = receive(ann)
+    expect send(ann, "help\n".repeat(300)) == wording.help.repeat(300)
+  })
+}
+
+test "a client that reads none of its answers is dropped after an hour" with scenarios {
+  with_server(() => {
+    ann = seat("ann")
+    type_in(ann, "help\n".repeat(300))
+    wait(59m)
+    expect send(dial(), "tables\n").ends_with("Table main: ann.\n")
+    wait(3m)
+    expect send(dial(), "tables\n").contains("No table is waiting")
   })
 }
