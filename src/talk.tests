@@ -35,10 +35,10 @@ fn seat(name: Str) -> net.Conn {
   client
 }
 
-// Floods the main table with 5,000 pairs of join and leave, and then deals a game there.
-fn flood_and_deal() -> net.Conn {
+// Floods the main table with pairs of join and leave, and then deals a game there.
+fn flood_and_deal(pairs: Int = 5000) -> net.Conn {
   eve = dial()
-  for _ in 0..25 {
+  for _ in 0..pairs / 200 {
     expect send(eve, "join eve\nleave\n".repeat(200)).count("eve leaves the table") == 200
   }
 
@@ -187,5 +187,36 @@ test "a client that reads none of its answers is dropped after an hour" with sce
     expect send(dial(), "tables\n").ends_with("Table main: ann.\n")
     wait(3m)
     expect send(dial(), "tables\n").contains("No table is waiting")
+  })
+}
+
+// Reads 100 bytes every tenth of a second, as far as the hand in a deal to ann and eve. Returns
+// what was read, and when.
+fn read_slowly_to_deal(ann: net.Conn) -> (Text, MonotonicTime) {
+  var text = "", next = Clock.monotonic()
+  loop {
+    var piece = List<u8>()
+    expect Net.read_some(ann, edit piece, 100) is :ok(_)
+    text.add(piece.utf8_lossy())
+    if text.last_bytes(300).cut_text("Cards: ann 14, eve 14\n").1 is some(rest)
+        and rest.contains("  hand ") {
+      return (text, Clock.monotonic())
+    }
+
+    next += 100ms
+    expect tasks.sleep(next - Clock.monotonic()) is :woke
+  }
+}
+
+test "a player who reads 1,000 bytes a second reads of her turn within a minute of a flood"
+    with scenarios {
+  pairs = each(1000, 5000)
+  with_server(() => {
+    ann = seat("ann")
+    ((text, read_at), (_eve, dealt_at)) =
+      tasks.all(() => read_slowly_to_deal(ann), () => (flood_and_deal(pairs), Clock.monotonic()))
+    expect read_at - dealt_at < 1m
+    expect text.contains("Your turn. Rise from C E G, or pass.")
+    expect text.count("eve leaves the table") == pairs or text.contains("missed some news")
   })
 }
