@@ -83,7 +83,7 @@ fn flood(lines: [Str], time: Duration, edit rng: random.Rng) {
   while Clock.monotonic() < end {
     at = rng.below(4)
     if rng.below(20) == 0 { strangers[at] = dial() }
-    typed = List.filled_by(8, _ => lines[rng.below(lines.size)]).join("\n")
+    typed = List.filled_by(80, _ => lines[rng.below(lines.size)]).join("\n")
     _ = send(strangers[at], "join stranger{at}\n{typed}\n")
     _ = tasks.sleep(500ms)
   }
@@ -95,8 +95,8 @@ fn flood(lines: [Str], time: Duration, edit rng: random.Rng) {
 
 fn each_flood() -> List<Str> {
   each<List<Str>>(
-    ["join eve", "leave"],
-    ["join eve", "start", "leave", "pass", "timeout", "look"],
+    ["join mallory", "leave"],
+    ["join mallory", "start", "leave", "pass", "timeout", "look"],
     ["bot", "bot", "dismiss easy-1", "dismiss easy-2", "leave"],
   )
 }
@@ -134,7 +134,7 @@ test "a player who goes on typing is never dropped for news that she hasn't read
   var rng = random.new(1)
   with_server(() => {
     ann = seat("ann")
-    flood(["join eve", "leave"], 5m, edit rng)
+    flood(["join mallory", "leave"], 5m, edit rng)
     for _ in 0..3 {
       type_in(ann, "look\n")
       wait(50m)
@@ -148,7 +148,7 @@ test "a player whose connection is full can quit at once, and read the rest late
   var rng = random.new(1)
   with_server(() => {
     ann = seat("ann")
-    flood(["join eve", "leave"], 5m, edit rng)
+    flood(["join mallory", "leave"], 5m, edit rng)
     eve = deal()
     type_in(ann, "quit\n")
     expect receive(eve).starts_with("ann leaves the table.\n")
@@ -190,10 +190,13 @@ test "a client that reads none of its answers is dropped after an hour" with sce
   })
 }
 
+// What Ann types as she reads.
+type Habit = nothing | look_twice_a_second | pass_every_second | pass_when_told
+
 // Reads 100 bytes every tenth of a second, as far as the hand in a deal to ann and eve. Returns
 // what was read, and when.
-fn read_slowly_to_deal(ann: net.Conn) -> (Text, MonotonicTime) {
-  var text = "", next = Clock.monotonic()
+fn read_slowly_to_deal(ann: net.Conn, habit: Habit = :nothing) -> (Text, MonotonicTime) {
+  var text = "", next = Clock.monotonic(), ticks = 0
   loop {
     var piece = List<u8>()
     expect Net.read_some(ann, edit piece, 100) is :ok(_)
@@ -201,6 +204,15 @@ fn read_slowly_to_deal(ann: net.Conn) -> (Text, MonotonicTime) {
     if text.last_bytes(300).cut_text("Cards: ann 14, eve 14\n").1 is some(rest)
         and rest.contains("  hand ") {
       return (text, Clock.monotonic())
+    }
+
+    ticks += 1
+    is_told = text.last_bytes(piece.size + 9).contains("Your turn.")
+    match habit {
+      :look_twice_a_second if ticks % 5 == 0 => type_in(ann, "look\n")
+      :pass_every_second if ticks % 10 == 0 => type_in(ann, "pass\n")
+      :pass_when_told if is_told => type_in(ann, "pass\n")
+      else => {}
     }
 
     next += 100ms
@@ -218,5 +230,24 @@ test "a player who reads 1,000 bytes a second reads of her turn within a minute 
     expect read_at - dealt_at < 1m
     expect text.contains("Your turn. Rise from C E G, or pass.")
     expect text.count("eve leaves the table") == pairs or text.contains("missed some news")
+  })
+}
+
+test "she does so whatever strangers type, for however long, and whatever her own habits"
+    with scenarios {
+  set_time_limit(120s)
+  (lines, habit) = (each_flood(), each(Habit.all))
+  var rng = random.new(Int(habit))
+  with_server(() => {
+    ann = seat("ann")
+    ((_eve, dealt_at), (text, read_at)) = tasks.all(
+      () => {
+        flood(lines, 5m, edit rng)
+        (deal(), Clock.monotonic())
+      },
+      () => read_slowly_to_deal(ann, habit),
+    )
+    expect dealt_at - 1s < read_at < dealt_at + 1m
+    expect text.last_bytes(400).contains("Your turn. Rise from C E G, or pass.")
   })
 }
