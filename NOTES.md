@@ -29,6 +29,8 @@
     same player moves next.
 15. `tables` always shows the first 20 waiting tables by name, as they are now, and counts the rest
     exactly.
+16. If I read 1,000 bytes a second, nothing that others type keeps me from learning of my turn within
+    a minute.
 
 ## Other rules
 Chords

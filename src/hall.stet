@@ -66,17 +66,17 @@ pub fn Hall.outbox(self, client: ClientId) -> read Outbox { @clients.at(client).
 
 pub fn Hall.take_outbox(edit self, edit tx: Tx, client: ClientId) -> Batch {
   tx.wake_all(outbox_signal(client))
-  @clients.at_to_edit(client).outbox.take_batch()
+  @clients.at_to_edit(client).outbox.take_batch(Clock.monotonic())
 }
 
 pub fn Hall.close_outbox(edit self, edit tx: Tx, client: ClientId) {
-  @clients.at_to_edit(client).outbox.close()
+  @clients.at_to_edit(client).outbox.close(Clock.monotonic())
   tx.wake_all(outbox_signal(client))
 }
 
 // What comes of a client's own typing wakes nobody, since its connection picks when to send that.
 pub fn Hall.tell(edit self, edit tx: Tx, client: ClientId, text: Str, kind: Kind = :answer) {
-  @clients.at_to_edit(client).outbox.add(text, kind)
+  @clients.at_to_edit(client).outbox.add(text, kind, Clock.monotonic())
   if kind is :move | :others_seating { tx.wake_all(outbox_signal(client)) }
 }
 
@@ -128,7 +128,7 @@ pub fn Hall.run(edit self, edit tx: Tx, client: ClientId, command: Command) {
     }
     :leave => @unseat(edit tx, client, @room_of(client), by: client)
     :quit => {
-      @tell(edit tx, client, "Goodbye.\n")
+      @tell(edit tx, client, "Goodbye.\n", :own_seating)
       @close_outbox(edit tx, client)
     }
   }

@@ -419,6 +419,43 @@ test "a computer player moves once in each of its turns, after one to two second
   expect moves > 500 and extra_turns > 50
 }
 
+fn longest_name(client: ClientId) -> Text { "{client}".repeat(16) }
+
+fn Hall.expect_all_hear(edit self, client: ClientId, command: Command, phrase: Str) {
+  sent = @take_step(:command(client, command))
+  for member in @rooms.at("x").members {
+    expect sent[member.client].contains(phrase) and not sent[member.client].contains("missed")
+  }
+}
+
+// No time passes in this test, so any news that was held back would be missed.
+test "players who take their turns hear everything at once, however fast they play and deal"
+    with Random = FakeRandom {} {
+  (players, does_one_rejoin) = (each(2, 6), each(false, true))
+  var hall = full_hall()
+  for client in 1..=players {
+    _ = hall.take_step(:command(client, :join(longest_name(client), "x")))
+  }
+
+  for _ in 0..100 {
+    if does_one_rejoin {
+      hall.expect_all_hear(1, :leave, "leaves the table")
+      hall.expect_all_hear(1, :join(longest_name(1), "x"), "sits down")
+    }
+
+    hall.expect_all_hear(1, :start, "  hand ")
+    while game_in(hall.rooms.at("x")) is some(running) {
+      choice = helpers.rising_chord(running.top, running.seats[running.turn].hand)
+      mover = hall.rooms.at("x").members[running.turn].client
+      hall.expect_all_hear(
+        mover,
+        if choice is some(chord) { :play(chord) } else { :pass },
+        "Cards:",
+      )
+    }
+  }
+}
+
 test "32 KB may wait for a client, and after that it skips to the latest news" {
   var hall = Hall {}, tx = Tx.for_test()
   client = hall.connect()

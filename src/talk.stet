@@ -93,14 +93,17 @@ fn finish_sending(client: ClientId) {
 // Returns once the last batch is sent, or the connection is lost. A write has no time limit, since
 // others can fill a client's connection.
 fn send_outbox(socket: net.ConnId, client: ClientId) {
-  while hall.outbox_signal(client).wait_until(() => has_batch(client)) {
+  signal = hall.outbox_signal(client)
+  while signal.wait_for_item(() => next_due(client)) is :ok(due) {
+    delay = due - Clock.monotonic()
+    if delay > 0s { _ = signal.wait_until(delay, () => next_due(client) != due) }
     batch = shared_state.change(Shared, (state, tx) => state.take_outbox(edit tx, client))
     if net.write_counted(socket, batch.text, forever).0 is not :sent or batch.is_last { return }
   }
 }
 
-fn has_batch(client: ClientId) -> Bool {
-  shared_state.read(Shared, state => state.outbox(client).has_batch())
+fn next_due(client: ClientId) -> MonotonicTime? {
+  shared_state.read(Shared, state => state.outbox(client).next_due())
 }
 
 // A refusal goes through the outbox too, so that it follows the news that led to it.
