@@ -529,3 +529,47 @@ test "a move that empties the stock still says what would have risen" {
   expect hall.reply_to_ann(move)
     .contains("card.\nann could have played {rise}.\nYou drew D.\n\nThe stock has run out")
 }
+
+// Clients 2 and up play against client 1 as fast as they can, and make all the news that they can.
+// Returns once it's her turn.
+fn Hall.play_against_ann(edit self, players: Int) {
+  while not @has_turn(1) {
+    running = game_in(@rooms.at("x")) else {
+      for client in 2..=players { @apply(:command(client, :join(longest_name(client), "x"))) }
+      @apply(:command(2, :start))
+      continue
+    }
+
+    mover = @rooms.at("x").members[running.turn].client
+    chord = chord_from(running.seats[running.turn].hand)
+    @apply(:command(mover, if chord is some(held) { :play(held) } else { :pass }))
+  }
+}
+
+// She's told of her turn again when someone leaves, or deals again, and she passes each time. Every
+// such pass is taken, and brings news of another turn.
+test "strangers who play and walk out can't put a slow reader a minute behind, if she moves when told"
+    with Random = FakeRandom {} {
+  (players, ticks_per_exit) = (each(2, 3, 6), each(1, 5, 30, 100))
+  var hall = full_hall(), unread = "", latest = "", longest_backlog = 0
+  hall.apply(:command(1, :join("ann", "x")))
+  for _ in 0..6000 {
+    hall.play_against_ann(players)
+    if Random.below(ticks_per_exit) == 0 {
+      for client in 2..=players { hall.apply(:command(client, :leave)) }
+      hall.play_against_ann(players)
+    }
+
+    for client in 2..=players { _ = hall.take_text(client) }
+    unread.add(hall.take_text(1))
+    longest_backlog = max(longest_backlog, unread.size)
+
+    _ = tasks.sleep(100ms)
+    piece = copy unread.first_bytes(100)
+    unread = copy unread[piece.size..]
+    latest = latest.last_bytes(9) + piece
+    if latest.contains("Your turn.") { hall.apply(:command(1, :pass)) }
+  }
+
+  expect longest_backlog < 55_000
+}
