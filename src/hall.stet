@@ -7,7 +7,7 @@ import ./computer
 import ./directory { Directory }
 import ./ear
 import ./game
-import ./outbox { Batch, Kind, Outbox }
+import ./outbox { Batch, News, Outbox }
 import ./room { ClientId, Message, Refusal, Room }
 import ./shuffler { Shuffler }
 import ./wording
@@ -18,8 +18,8 @@ pub const alarm_set = tasks.Notify.new()
 
 data Client { outbox: Outbox, room: Text? = none }
 
-// What changed a room.
-type Change = move | seating(by: ClientId)
+// What changed a room, and who made the change.
+type Change = move(by: ClientId) | seating(by: ClientId)
 
 pub shared port Shared = SharedState<Hall>
 
@@ -69,15 +69,19 @@ pub fn Hall.take_outbox(edit self, edit tx: Tx, client: ClientId) -> Batch {
   @clients.at_to_edit(client).outbox.take_batch(Clock.monotonic())
 }
 
-pub fn Hall.close_outbox(edit self, edit tx: Tx, client: ClientId) {
-  @clients.at_to_edit(client).outbox.close(Clock.monotonic())
+pub fn Hall.close_outbox(edit self, edit tx: Tx, client: ClientId, farewell: Str = "") {
+  @clients.at_to_edit(client).outbox.close(farewell, Clock.monotonic())
   tx.wake_all(outbox_signal(client))
 }
 
-// What comes of a client's own typing wakes nobody, since its connection picks when to send that.
-pub fn Hall.tell(edit self, edit tx: Tx, client: ClientId, text: Str, kind: Kind = :answer) {
-  @clients.at_to_edit(client).outbox.add(text, kind, Clock.monotonic())
-  if kind is :move | :others_seating { tx.wake_all(outbox_signal(client)) }
+// This wakes nobody, since a client's connection picks when to send the answers to its lines.
+pub fn Hall.answer(edit self, client: ClientId, text: Str) {
+  @clients.at_to_edit(client).outbox.answer(text)
+}
+
+fn Hall.tell(edit self, edit tx: Tx, client: ClientId, text: Str, news: News) {
+  @clients.at_to_edit(client).outbox.add_news(text, news, Clock.monotonic())
+  if not news.is_own { tx.wake_all(outbox_signal(client)) }
 }
 
 pub fn Hall.run(edit self, edit tx: Tx, client: ClientId, command: Command) {
@@ -94,11 +98,11 @@ pub fn Hall.run(edit self, edit tx: Tx, client: ClientId, command: Command) {
 
   now = Clock.monotonic()
   match command {
-    :help => @tell(edit tx, client, wording.help)
-    :tables => @tell(edit tx, client, @listing())
+    :help => @answer(client, wording.help)
+    :tables => @answer(client, @listing())
     :compare(before, after) => {
       if @is_playing(client) { fail Refusal.no_peeking }
-      @tell(edit tx, client, wording.comparison(before, after, ear.hear(before, after)))
+      @answer(client, wording.comparison(before, after, ear.hear(before, after)))
     }
     :join(name, room_name) => @seat(edit tx, client, name, room_name)
     :bot(level) => {
@@ -117,20 +121,18 @@ pub fn Hall.run(edit self, edit tx: Tx, client: ClientId, command: Command) {
       :seating(client),
       (edit room) => room.start(game.shuffled_deck(), Shuffler(), now),
     )
-    :play(chord) => @act(edit tx, client, :move, (edit room) => room.play(client, chord, now))
-    :pass => @act(edit tx, client, :move, (edit room) => room.pass(client, now))
-    :look => @tell(edit tx, client, @rooms.at(@room_of(client)).look(client))
+    :play(chord) =>
+      @act(edit tx, client, :move(client), (edit room) => room.play(client, chord, now))
+    :pass => @act(edit tx, client, :move(client), (edit room) => room.pass(client, now))
+    :look => @answer(client, @rooms.at(@room_of(client)).look(client))
     :timeout => {
       room_name = @room_of(client)
       (slow, messages) = @rooms.at(room_name).call_time(client, now)
-      @deliver(edit tx, messages, :seating(client))
+      @deliver(edit tx, messages, :seating(client), is_game_on: true)
       @unseat(edit tx, slow, room_name, by: client)
     }
     :leave => @unseat(edit tx, client, @room_of(client), by: client)
-    :quit => {
-      @tell(edit tx, client, "Goodbye.\n", :own_seating)
-      @close_outbox(edit tx, client)
-    }
+    :quit => @close_outbox(edit tx, client, "Goodbye.\n")
   }
 }
 
@@ -177,7 +179,7 @@ pub fn Hall.move_computer(edit self, edit tx: Tx, room_name: Text) {
     panic("a computer player's move was refused")
   }
 
-  @follow_up(edit tx, room_name, messages, :move)
+  @follow_up(edit tx, room_name, messages, :move(turn.id))
 }
 
 fn Hall.room_of(self, client: ClientId) -> Text {
@@ -226,24 +228,26 @@ fn Hall.follow_up(edit self, edit tx: Tx, room_name: Str, messages: [Message], c
     tx.wake_all(alarm_set)
   }
 
-  @waiting.set(room_name, is_listed: @rooms.get(room_name) is some(room) and not room.is_playing())
-  @deliver(edit tx, messages, change)
+  is_game_on = @rooms.get(room_name)?.is_playing() else false
+  @waiting.set(room_name, is_listed: @rooms.has(room_name) and not is_game_on)
+  @deliver(edit tx, messages, change, is_game_on)
 }
 
-fn Hall.deliver(edit self, edit tx: Tx, messages: [Message], change: Change) {
+fn Hall.deliver(edit self, edit tx: Tx, messages: [Message], change: Change, is_game_on: Bool) {
   claim before Hall.tell(_, _, to, text, _) {
     messages.any(message => message.to == to and message.text == text)
+  }
+
+  (is_move, actor) = match change {
+    :move(by) => (true, by)
+    :seating(by) => (false, by)
   }
 
   for message in messages {
     // What's meant for a computer player, such as its hand, goes nowhere.
     if not @clients.has(message.to) { continue }
-    kind: Kind = match change {
-      :move => :move
-      :seating(by) => if by == message.to { :own_seating } else { :others_seating }
-    }
-
-    @tell(edit tx, message.to, message.text, kind)
+    news = News { is_move, is_own: message.to == actor, is_game_on }
+    @tell(edit tx, message.to, message.text, news)
   }
 }
 

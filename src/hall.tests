@@ -66,7 +66,7 @@ fn Hall.apply(edit self, step: Step) {
       before = copy self
       @run(edit tx, client, command) catch refusal {
         self = before
-        @tell(edit tx, client, "{refusal}\n")
+        @answer(client, "{refusal}\n")
       }
     }
     :reconnect(client) => {
@@ -460,11 +460,12 @@ test "32 KB may wait for a client, and after that it skips to the latest news" {
   var hall = Hall {}, tx = Tx.for_test()
   client = hall.connect()
   _ = hall.take_outbox(edit tx, client)
+  move = News { is_move: true, is_own: false, is_game_on: true }
   backlog = "x".repeat(32 * 1024)
-  hall.tell(edit tx, client, backlog)
+  hall.tell(edit tx, client, backlog, move)
   expect hall.take_outbox(edit tx, client) == Batch { text: backlog }
 
-  for text in [backlog, "y", "z"] { hall.tell(edit tx, client, text) }
+  for text in [backlog, "y", "z"] { hall.tell(edit tx, client, text, move) }
   expect hall.take_outbox(edit tx, client)
     == Batch { text: "You fell behind, and missed some news. Type look to see the table.\nyz" }
 }
@@ -532,10 +533,13 @@ test "a move that empties the stock still says what would have risen" {
 
 // Clients 2 and up play against client 1 as fast as they can, and make all the news that they can.
 // Returns once it's her turn.
-fn Hall.play_against_ann(edit self, players: Int) {
+fn Hall.play_against_ann(edit self, players: Int, name_size: Size) {
   while not @has_turn(1) {
     running = game_in(@rooms.at("x")) else {
-      for client in 2..=players { @apply(:command(client, :join(longest_name(client), "x"))) }
+      for client in 2..=players {
+        @apply(:command(client, :join("{client}".repeat(name_size), "x")))
+      }
+
       @apply(:command(2, :start))
       continue
     }
@@ -550,14 +554,17 @@ fn Hall.play_against_ann(edit self, players: Int) {
 // such pass is taken, and brings news of another turn.
 test "strangers who play and walk out can't put a slow reader a minute behind, if she moves when told"
     with Random = FakeRandom {} {
+  set_time_limit(120s)
   (players, ticks_per_exit) = (each(2, 3, 6), each(1, 5, 30, 100))
   var hall = full_hall(), unread = "", latest = "", longest_backlog = 0
   hall.apply(:command(1, :join("ann", "x")))
-  for _ in 0..6000 {
-    hall.play_against_ann(players)
+  for tick in 0..6000 {
+    // Short names make walking out cheap, and long ones make each round long.
+    name_size = if tick < 3000 { 1 } else { 16 }
+    hall.play_against_ann(players, name_size)
     if Random.below(ticks_per_exit) == 0 {
       for client in 2..=players { hall.apply(:command(client, :leave)) }
-      hall.play_against_ann(players)
+      hall.play_against_ann(players, name_size)
     }
 
     for client in 2..=players { _ = hall.take_text(client) }

@@ -3,17 +3,20 @@
 // Text that has been written can't be taken back, and a client's system will buffer minutes of
 // reading. So the news that others can make at will is held back here, where it can still be
 // skipped, and let out more slowly than a slow client reads.
+import ./allowance { Allowance }
 
-pub const max_size = 32 << 10  // A client that falls further behind skips ahead.
+pub const max_size = 32 << 10   // A client that falls further behind skips ahead.
 const max_asked_size = 8 << 10  // This leaves room for news, so that answers aren't skipped.
-const max_held_size = 400  // This keeps the wait for the latest news to about a second.
-const time_per_byte = 2ms  // That's half of what a slow client reads. The rest is for its own play.
-const allowance = time_per_byte * 16_000  // This much may go at once, after a quiet spell.
+const max_held_size = 400       // This keeps the wait for the latest news to about a second.
+const max_break_size = 2000     // That's enough for five players to leave, and five to join.
 const skipped = "You fell behind, and missed some news. Type look to see the table.\n"
 
-// What a message is about, from its reader's side. Seating is all that changes a table but a move:
-// coming, going and dealing. Moves can't make a flood, since they stop at the reader's turn.
-pub type Kind = answer | own_seating | others_seating | move
+// A change at the client's table. If it isn't a move, it's *seating*: coming, going or dealing.
+pub data News {
+  is_move: Bool,
+  is_own: Bool,      // whether this client made the change
+  is_game_on: Bool,  // after the change
+}
 
 // If `is_last` is set, the connection ends after this text.
 pub data Batch { text: Text, is_last: Bool = false }
@@ -21,37 +24,53 @@ pub data Batch { text: Text, is_last: Bool = false }
 pub type Outbox {
   pub readonly text: Text = "",  // ready to be sent
   pub readonly is_closed: Bool = false,
-  asked_size: Int = 0,  // how much has come of the client's own typing since the last batch
-  held: Text = "",      // news of others' seating
-  held_until: MonotonicTime = MonotonicTime.distant_past(),
+  asked_size: Int = 0,  // how much the client has asked for since the last batch
+  held: Text = "",      // others' seating, which waits for the allowance
+  allowance: Allowance = Allowance(),
+
+  // From a game's last move to the next deal, this is how much more seating is free.
+  break_size: Int? = none,
 }
 
 pub fn Outbox.new(text: Str) -> Outbox { Outbox { text } }
 
-pub fn Outbox.add(edit self, text: Str, kind: Kind, now: MonotonicTime) {
+// An answer overtakes held news, or a client that often looks would let a flood through.
+pub fn Outbox.answer(edit self, text: Str) {
   if @is_closed { return }
-  match kind {
-    // An answer overtakes held news, or a client that often looks would let a flood through.
-    :answer => {
-      @asked_size += text.size
-      add_or_skip(edit @text, text, max_size)
-    }
-    :own_seating => {
-      @asked_size += @held.size + text.size
-      @release(now)
-      add_or_skip(edit @text, text, max_size)
-    }
-    :others_seating => {
-      add_or_skip(edit @held, text, max_held_size)
-      if now >= @held_until { @release(now) }
-    }
-    :move => {
-      @release(now)
-      add_or_skip(edit @text, text, max_size)
+  @asked_size += text.size
+  add_or_skip(edit @text, text, max_size)
+}
 
-      // Play earns allowance, so that those who play fast never wait for their next deal.
-      @held_until -= time_per_byte * text.size / 2
-    }
+pub fn Outbox.add_news(edit self, text: Str, news: News, now: MonotonicTime) {
+  if @is_closed { return }
+  @release_if_due(now)
+  if news.is_move { @add_move(text, news, now) } else { @add_seating(text, news, now) }
+}
+
+// Moves are never held. They can't make a flood, since they stop at the reader's own turn.
+fn Outbox.add_move(edit self, text: Str, news: News, now: MonotonicTime) {
+  // If they've moved without waiting to hear of their turn, telling them now would invite another.
+  if news.is_own and @held != "" { @held = skipped }
+  @release(now)
+  add_or_skip(edit @text, text, max_size)
+  @allowance.pause_for(text.size, now)
+  @break_size = if news.is_game_on { none } else { max_break_size }
+}
+
+fn Outbox.add_seating(edit self, text: Str, news: News, now: MonotonicTime) {
+  // The deal after a game that was played out is always free, so that fast players never wait.
+  is_free = @break_size is some(left) and (news.is_game_on or text.size <= left)
+  @break_size = if news.is_game_on { none } else { @break_size.map(left => left - text.size) }
+  if news.is_own {
+    @asked_size += @held.size
+    @release(now)
+    @answer(text)
+  } else if is_free {
+    @release(now)
+    add_or_skip(edit @text, text, max_size)
+  } else {
+    add_or_skip(edit @held, text, max_held_size)
+    @release_if_due(now)
   }
 }
 
@@ -62,27 +81,30 @@ fn add_or_skip(edit backlog: Text, text: Str, limit: Int) {
   backlog.add(text)
 }
 
-// News that's released early isn't counted twice over, so the next never waits for more than the
-// time that this takes.
+fn Outbox.release_if_due(edit self, now: MonotonicTime) {
+  if now >= @allowance.next_due() { @release(now) }
+}
+
 fn Outbox.release(edit self, now: MonotonicTime) {
   if @held == "" { return }
-  @held_until = max(now - allowance, min(@held_until, now)) + time_per_byte * @held.size
+  @allowance.spend(@held.size, now)
   add_or_skip(edit @text, replace(edit @held, ""), max_size)
 }
 
-pub fn Outbox.close(edit self, now: MonotonicTime) {
+pub fn Outbox.close(edit self, farewell: Str, now: MonotonicTime) {
   @release(now)
+  @answer(farewell)
   @is_closed = true
 }
 
 // When there will be something to send, if nothing is added.
 pub fn Outbox.next_due(self) -> MonotonicTime? {
   if @text != "" or @is_closed { return MonotonicTime.distant_past() }
-  if @held != "" { @held_until } else { none }
+  if @held != "" { @allowance.next_due() } else { none }
 }
 
 pub fn Outbox.take_batch(edit self, now: MonotonicTime) -> Batch {
-  if now >= @held_until { @release(now) }
+  @release_if_due(now)
   @asked_size = 0
   Batch { text: replace(edit @text, ""), is_last: @is_closed }
 }

@@ -113,7 +113,7 @@ fn obey(client: ClientId, line: Str) {
     command = commands.parse(line)
     shared_state.change(Shared, (state, tx) => state.run(edit tx, client, command))
   } catch refusal {
-    shared_state.change(Shared, (state, tx) => state.tell(edit tx, client, "{refusal}\n"))
+    shared_state.change(Shared, (state, _) => state.answer(client, "{refusal}\n"))
   }
 }
 
