@@ -4,6 +4,7 @@
 Her own system buffers more than a minute's reading, which no simulated network shows.
 """
 import asyncio
+import itertools
 import socket
 import time
 
@@ -63,10 +64,77 @@ async def learn_of_turn(pairs, buffer_size):
         assert ann.text.count("eve leaves") == pairs or "missed some news" in ann.text
 
 
-async def main():
-    cases = [(pairs, size) for pairs in (1000, 5000, 40000) for size in (None, 4096)]
-    await asyncio.gather(*(learn_of_turn(*case) for case in cases))
+async def move_at_once(pause):
+    async with fresh_server() as port:
+        ann, eve = SlowReader(port), await connect(port)
+        reading = asyncio.create_task(ann.read_to_deal())
+        await flood_and_deal(eve, 5000)
+        await asyncio.sleep(5)
+        ann.send("pass\n")
+        await asyncio.wait_for(eve.until("ann passes, and draws a card.\n"), 1)
+        await eve.until("  hand ")
+        await asyncio.sleep(pause)
+        assert "Cards: ann 15, eve 14\n" in await eve.ask("look\n", "  hand ")
+        await reading
 
 
+async def flood(port, number, lines, end):
+    """Types these lines over and over until `end`, and now and then connects again."""
+    while time.monotonic() < end:
+        stranger = await connect(port)
+        for _ in range(20):
+            typed = f"join stranger{number}\n{lines}" * 20
+            await stranger.ask(f"{typed}bot wizard\n", "The levels are")
+            await asyncio.sleep(0.01)
+        stranger.close()
+
+
+async def play_games(port, games):
+    """Has two programs pass in turn at another table, and checks every line of news."""
+
+    async def play(me, name):
+        for game in range(games):
+            if name == "a":
+                me.send("start\n")
+            movers = itertools.cycle("ba" if game % 2 else "ab")
+            news = await me.until("  hand ")
+            for stock, mover in zip(range(89, 0, -1), movers):
+                assert f"Stock {stock} " in news and "missed" not in news, news
+                if mover == name:
+                    me.send("pass\n")
+                news = await me.until("another game.\n" if stock == 1 else "Cards: ")
+                assert f"{mover} passes, and draws a card.\n" in news, news
+
+    a, b = await connect(port), await connect(port)
+    await a.ask("join a side\n")
+    await b.ask("join b side\n")
+    began = time.monotonic()
+    await asyncio.gather(play(a, "a"), play(b, "b"))
+    return time.monotonic() - began
+
+
+async def outlast_strangers(lines, seconds):
+    async with fresh_server() as port:
+        ann, end = SlowReader(port), time.monotonic() + seconds
+        reading = asyncio.create_task(ann.read_to_deal())
+        floods = (flood(port, number, lines, end) for number in range(4))
+        playing_time, *_ = await asyncio.gather(play_games(port, 50), *floods)
+        eve = await connect(port)
+        dismissals = "".join(f"dismiss easy-{number}\n" for number in range(1, 6))
+        await eve.ask(f"join sweeper\n{dismissals}leave\n", "sweeper leaves")
+        dealt_at = await deal(eve)
+        wait = await asyncio.wait_for(reading, 60) - dealt_at
+        print(f"after {lines!r}, she read the deal in {wait:.0f} s")
+        print(f"meanwhile, 50 games took {playing_time:.0f} s")
+
+
+async def try_floods(pause, flood_seconds):
+    sizes = [(pairs, size) for pairs in (1000, 5000, 40000) for size in (None, 4096)]
+    await asyncio.gather(move_at_once(pause), *(learn_of_turn(*case) for case in sizes))
+    floods = ["start\nleave\n", "bot\ndismiss easy-1\n"]
+    await asyncio.gather(*(outlast_strangers(lines, flood_seconds) for lines in floods))
+
+
+# slow/flood.py runs these for minutes.
 if __name__ == "__main__":
-    asyncio.run(asyncio.wait_for(main(), 120))
+    asyncio.run(asyncio.wait_for(try_floods(pause=1, flood_seconds=10), 180))
