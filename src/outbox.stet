@@ -42,6 +42,15 @@ pub fn Outbox.answer(edit self, text: Str) {
 }
 
 pub fn Outbox.add_news(edit self, text: Str, news: News, now: MonotonicTime) {
+  // The latest news is never skipped, and nothing older is left to come after it.
+  claim if not @is_closed {
+    (if @held == "" { @text } else { @held }).ends_with(text)
+  }
+
+  // A move is ready to send at once, and so is what the client did itself.
+  claim if not @is_closed and (news.is_move or news.is_own) { @held == "" }
+  claim @is_closed == old @is_closed
+
   if @is_closed { return }
   @release_if_due(now)
   if news.is_move { @add_move(text, news, now) } else { @add_seating(text, news, now) }
