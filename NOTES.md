@@ -1,10 +1,9 @@
 # Notes
 
 ## Open questions about the spec
-- Should the whole table read what would have risen? The ticket adds that line to "the news" of a
-  move, which everyone hears. But it names cards in a hand, or says what the hand lacks, and rule 7
-  forbids that. So only the player who moved reads it, and nobody reads a computer player's. Telling
-  the table would need an exception to rule 7.
+- Does rule 16 cover a player who types moves faster than she reads their news? The server can't tell
+  her from a fast player, whom it mustn't slow. So her own lines can put her behind, and README.md
+  says so.
 
 ## Rules that must always hold
 1. My chord rises only if every closest pairing moves upward overall. A tie between directions hovers.
@@ -51,6 +50,7 @@ Games
 - The players share one climb. Whoever brings it to twelve completes a lap, and plays again.
 - Steps beyond a lap count toward the next. A fall or a hover doesn't move the climb.
 - A move that's out of turn, misspelled or not in the hand is refused, and costs nothing.
+- Only the mover reads what would have risen, so nobody reads a computer player's.
 - The line on what would have risen comes straight after the news of a pass, a fall or a hover, and
   before "You drew", even if that move empties the stock. A rise or a refused move has no such line.
 - The first to sit down leads the first game, and the lead moves on one seat after each game. If
@@ -93,3 +93,14 @@ Tables and connections
   hour with nothing read it's disconnected.
 - A client that quits, or stops sending, loses its seat at once, and has an hour to read what's left.
 - When over 32 KB of messages would be waiting for a client, it skips to the latest, and is told so.
+- A shutdown names no winner.
+
+Floods
+- Each client has its own allowance, README.md's 5 KB, for news of others' `join`, `leave`, `bot`,
+  `dismiss`, `start`, `timeout` and hanging up. It doesn't refill for a moment after each move, or for
+  up to five seconds after many.
+- After a game that ends with a move, 2 KB of such news and the next deal are free.
+- Once the allowance is spent, such news is held for about a second, or up to seven after fast play.
+  When over 400 bytes would be held, it skips to the latest.
+- Held news goes at once with another's move, or with the client's own coming, going or dealing. The
+  client's own move skips it. Answers, such as to `look`, and refusals overtake it.

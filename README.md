@@ -75,6 +75,18 @@ closes when its last person goes.
 With nothing to choose from, they pass. `hard` won 72.1% of 100,000 two-player games against `normal`,
 leading in turn.
 
+### Floods and slow connections
+**If you read at least 1,000 bytes a second, you read of your turn within a minute of its start,**
+whatever others type. What you ask for yourself, such as `help`, or moves typed faster than you read
+their news, comes on top of that.
+
+So when others come, go and deal over and over, you're sent 5 KB of that news at once, and then 500
+bytes a second. If there's more, you get only the latest, and are told that you missed some. Nobody's
+commands wait, and moves aren't held back, however fast you play.
+
+Nothing that others type can cost you your connection, or keep your move from being taken, even if
+you read nothing. They can unseat you only by `timeout`.
+
 ## What's proved
 Chords
 - A chord rises exactly when every closest pairing moves upward overall, and falls exactly when
@@ -118,9 +130,13 @@ Computer players
 - When it moves, it makes the move that it chose, as itself, and at least a second into its own turn.
 - `dismiss` picks only a computer player of that name, never a person, and never during a game.
 
+News
+- When news is added to what's waiting for you, it's kept whole and comes last, whatever is skipped to
+  make room. News that's marked as a move, or as your own doing, isn't held back.
+
 ### Where the proofs stop
-The proofs don't rule out a crash or a hang. They also end at what one table decides, before that's
-put into words and sent. These are only tested:
+The proofs don't rule out a crash or a hang. Apart from that last one, they end at what one table
+decides, before that's put into words and sent. These are only tested:
 
 - **Words.** Reading what you type, and wording every reply. That includes the verdict, the winners'
   names, and naming the chord that would have risen or saying that there was none.
@@ -132,9 +148,11 @@ put into words and sent. These are only tested:
   nothing in the game.
 - **Shuffling back.** That nobody can tell where beaten chords or a leaver's cards went in the stock.
 - **Running a table.** That it keeps the game as the deal and each move leave it, and knows the right
-  time. Also who leads the next game, the list of tables, and closing a table.
-- **Connections.** Matching each to its player and table, and handling slow, quiet or lost ones. That
-  no flood of news costs you your connection, or holds up your move, even if you read nothing.
+  time. Also who leads the next game, and closing a table. The list in `tables` is compared with a
+  plain model for 8,000 random steps.
+- **Connections.** Matching each to its player and table, and handling slow, quiet or lost ones. All
+  that "Floods and slow connections" promises, including the minute. That a crowd is welcomed, and
+  that `look` is answered while 10,000 people type `tables`, each within a second.
 - **Computer players.** That one does move, once in each turn and within two seconds, even at 200
   tables. Also their names, their odds, when they pass, and that `hard` sheds its last cards and wins
   its share.
@@ -150,10 +168,12 @@ These can still happen:
 
 ## Where things are
 In src/, chords and ear judge chords. game has the rules of play, and shuffler puts cards back in the
-stock. room is one table, hall is all that connections share, and directory keeps its waiting tables in
-order. commands reads lines, wording writes
-them, outbox holds what a client has yet to be sent, and talk runs a connection. computer picks a computer player's move, and pacer has it made on
-time. hindsight finds what would have risen. The longer proofs are in src/lemmas/. Against the built
-server, test/play.py plays 40 games at once, and test/computers.py times the computer players.
-test/welcome.py times the welcome for a crowd, and test/tables.py has 10,000 people type at once.
-NOTES.md has the smaller rules, and REVIEWS.md says what reviewers tried.
+stock. room is one table, hall is all that connections share, and directory keeps its waiting tables
+in order. commands reads lines, wording writes them, and talk runs a connection. outbox holds what a
+client has yet to be sent, and allowance paces it. computer picks a computer player's move, and pacer
+has it made on time. hindsight finds what would have risen. The longer proofs are in src/lemmas/.
+
+The scripts in test/ run the built server. play.py plays 40 games at once, computers.py times the
+computer players, flood.py floods a slow reader, and welcome.py and tables.py time crowds.
+slow/flood.py runs the floods for minutes, by hand. NOTES.md has the smaller rules, and REVIEWS.md says
+what reviewers tried.
