@@ -238,6 +238,8 @@ fn Hall.deliver(edit self, edit tx: Tx, messages: [Message], change: Change, is_
     messages.any(message => message.to == to and message.text == text)
   }
 
+  claim Hall.answer never called
+
   (is_move, actor) = match change {
     :move(by) => (true, by)
     :seating(by) => (false, by)
