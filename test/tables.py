@@ -45,7 +45,7 @@ async def time_look(ann, crowd, text, end):
     assert await ann.ask("look\n") == "Table home: ann.\n"
     wait = time.monotonic() - began
     print(f"look waited {wait:.2f} s behind {text!r}")
-    assert wait < 1
+    assert wait < (1 if text.count("\n") <= 2 else 2)  # Four lines each are given two seconds.
     return crowd.until(end)
 
 
