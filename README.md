@@ -175,5 +175,4 @@ has it made on time. hindsight finds what would have risen. The longer proofs ar
 
 The scripts in test/ run the built server. play.py plays 40 games at once, computers.py times the
 computer players, flood.py floods a slow reader, and welcome.py and tables.py time crowds.
-slow/flood.py runs the floods for minutes, by hand. NOTES.md has the smaller rules, and REVIEWS.md says
-what reviewers tried.
+slow/flood.py runs the floods for minutes, by hand. NOTES.md has the smaller rules.
