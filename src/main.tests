@@ -3,22 +3,8 @@ import tasks
 import server/scenarios { checkpoint, close, send_sigterm, wait, write_bytes, write_bytes_until }
 import ./chords { Note }
 import ./helpers
+import ./tests/scene { connect, receive, seat, send, with_server }
 import ./wording
-
-fn with_server(scenario: fn()) {
-  scenarios.run(main, settings: ["--listen", "127.0.0.1:8090"], scenario)
-}
-
-// Sends text on the named connection, which stays open, and returns what arrives within a second.
-fn send(connection: Str, text: Str) -> Text {
-  write_bytes(connection, text, 1s).bytes().utf8_lossy()
-}
-
-fn receive(connection: Str) -> Text { send(connection, "") }
-
-fn connect(connections: [Str]) {
-  for connection in connections { expect receive(connection) == wording.welcome }
-}
 
 test "a mistake is explained, and the connection stays open until quit" with scenarios {
   with_server(() => {
@@ -98,15 +84,6 @@ test "of those who join at once, one gets a name, and six get seats" with scenar
     expect many.count(reply => reply.contains("sits down")) == 6
     expect many.count(reply => reply.contains("That table is full")) == 1
   })
-}
-
-// Seats the players at the main table, with nothing left for them to read.
-fn seat(names: [Str]) {
-  for name in names {
-    expect send(name, "join {name}\n").contains("{name} sits down")
-  }
-
-  for name in names { _ = receive(name) }
 }
 
 // Reads the table's chord and the hand from a player's view, and answers as a player would.
