@@ -1,98 +1,23 @@
-// Six clients act at random at two tables, for many games on end, with and without computer
-// players.
 import clock { FakeRandom }
 import ./chords { Chord, Note }
-import ./computer { Level }
 import ./game { change_cards, with_other_secrets }
 import ./helpers
 import ./room { game_in, replace_game }
-
-type Step = command(ClientId, Command) | reconnect(ClientId) | wait | tick
-
-fn full_hall() -> Hall {
-  var hall = Hall {}
-  for _ in 0..6 { _ = hall.connect() }
-  hall
+import ./tests/steps {
+  Step, apply, chord_from, choose_mixed_step, choose_step, full_hall, has_turn, pick, take_step,
+  take_text,
 }
 
-fn pick<T: Copy>(choices: [T]) -> T { choices[Random.below(choices.size)] }
+// These let other modules' tests look inside a hall.
+pub fn empty_hall() -> Hall { Hall {} }
 
-fn chord_from(notes: [Note]) -> Chord? {
-  Chord.of(List.filled_by(3 + Random.below(2), _ => pick(notes)))
-}
+pub fn clients_in(hall: Hall) -> List<ClientId> { hall.clients.keys().sorted() }
 
-// Mostly, whoever has the turn moves. If they aren't `skilled`, they tend to empty the stock.
-fn Hall.choose_step(self, is_skilled: Bool, moves_in_ten: Int = 7) -> Step {
-  client = pick(@clients.keys().sorted())
-  if @clients.at(client).room is some(name)
-      and game_in(@rooms.at(name)) is some(running)
-      and Random.below(10) < moves_in_ten {
-    mover = @rooms.at(name).members[running.turn].client
-    hand = running.seats[running.turn].hand
-    choice = if is_skilled { helpers.rising_chord(running.top, hand) } else { chord_from(hand) }
-    return :command(mover, if choice is some(chord) { :play(chord) } else { :pass })
-  }
+pub fn has_client(hall: Hall, client: ClientId) -> Bool { hall.clients.has(client) }
 
-  chord = chord_from(helpers.every_note) else helpers.chord("C F A")
-  match Random.below(40) {
-    0 => :wait
-    1 => :reconnect(client)
-    2 => :command(client, :leave)
-    3 => :command(client, pick([Command.help, :compare(chord, chord)]))
-    4..=15 => :command(client, :join(pick<Text>(["a", "b", "c", "d"]), pick<Text>(["x", "y"])))
-    else => :command(client, pick([Command.tables, :start, :play(chord), :pass, :look, :timeout]))
-  }
-}
+pub fn room_name_of(hall: Hall, client: ClientId) -> Text? { hall.clients.get(client)?.room }
 
-// Now and then a computer player comes or goes, and a little time passes far more often.
-fn Hall.choose_mixed_step(self, is_skilled: Bool) -> Step {
-  client = pick(@clients.keys().sorted())
-  match Random.below(40) {
-    0 => :command(client, :bot(pick(Level.all)))
-    1 => :command(client, :dismiss(pick<Text>(["a", "easy-1", "normal-1", "hard-1", "hard-2"])))
-    2..=12 => :tick
-    else => match @choose_step(is_skilled) {
-      :command(mover, _) if not @clients.has(mover) => :tick
-      step => step
-    }
-  }
-}
-
-// Takes a step as talk.stet or pacer.stet would, and leaves what each client is told in its outbox.
-fn Hall.apply(edit self, step: Step) {
-  var tx = Tx.for_test()
-  match step {
-    :command(client, command) => {
-      before = copy self
-      @run(edit tx, client, command) catch refusal {
-        self = before
-        @answer(client, "{refusal}\n")
-      }
-    }
-    :reconnect(client) => {
-      @disconnect(edit tx, client)
-      _ = @connect()
-    }
-    :wait => _ = tasks.sleep(3m)
-    :tick => {
-      _ = tasks.sleep(450ms)
-      while @take_alarm() is some(room_name) { @move_computer(edit tx, room_name) }
-    }
-  }
-}
-
-fn Hall.take_text(edit self, client: ClientId) -> Text {
-  var tx = Tx.for_test()
-  @take_outbox(edit tx, client).text
-}
-
-// Takes a step, and returns what each client is sent.
-fn Hall.take_step(edit self, step: Step) -> Map<ClientId, Text> {
-  @apply(step)
-  var sent = Map<ClientId, Text>()
-  for client in @clients.keys().sorted() { sent[client] = @take_text(client) }
-  sent
-}
+pub fn rooms_in(hall: Hall) -> read Table<Text, Room> { hall.rooms }
 
 // Gives each table the game that it has in `real`, but changes every card that the viewer may not
 // see by the end of this step.
@@ -121,8 +46,8 @@ fn without_hand(view: Str) -> Text {
 // viewer is sent.
 fn compare_step(edit real: Hall, edit other: Hall, viewer: ClientId, step: Step) -> Text {
   other.copy_games_with_other_secrets(real, viewer, step)
-  seen = real.take_step(step).get(viewer) else ""
-  seen_in_other = other.take_step(step).get(viewer) else ""
+  seen = take_step(edit real, step).get(viewer) else ""
+  seen_in_other = take_step(edit other, step).get(viewer) else ""
   if step is :command(_, :start) {
     // Each hall shuffles for itself, so the viewer is dealt other cards too.
     expect without_hand(seen) == without_hand(seen_in_other)
@@ -138,7 +63,7 @@ fn compare_worlds(steps: Int, is_skilled: Bool, moves_in_ten: Int = 7) -> Text {
   var real = full_hall(), other = full_hall(), transcript = ""
   for _ in 0..steps {
     viewer = real.clients.keys().min() else panic("there are six clients")
-    step = real.choose_step(is_skilled, moves_in_ten)
+    step = choose_step(real, is_skilled, moves_in_ten)
     transcript.add(compare_step(edit real, edit other, viewer, step))
   }
 
@@ -183,9 +108,9 @@ test "nor does it with computer players at the table, between their moves"
   var real = full_hall(), transcript = ""
   for _ in 0..6000 {
     viewer = real.clients.keys().min() else panic("there are six clients")
-    step = real.choose_mixed_step(is_skilled: true)
+    step = choose_mixed_step(real, is_skilled: true)
     if step is :tick {
-      _ = real.take_step(step)
+      _ = take_step(edit real, step)
     } else {
       var other = copy real
       transcript.add(compare_step(edit real, edit other, viewer, step))
@@ -205,14 +130,14 @@ fn hear_computer(take hall: Hall, room_name: Text, luck: Int) -> List<Text> {
     hall.move_computer(edit tx, room_name)
   }
 
-  hall.clients.keys().sorted().map(client => without_hand(hall.take_text(client)))
+  hall.clients.keys().sorted().map(client => without_hand(take_text(edit hall, client)))
 }
 
 test "a computer player's move doesn't depend on the stock's cards, or on another's hand"
     with Random = FakeRandom {} {
   var hall = full_hall(), moves = 0
   for _ in 0..6000 {
-    _ = hall.take_step(hall.choose_mixed_step(is_skilled: true))
+    _ = take_step(edit hall, choose_mixed_step(hall, is_skilled: true))
     for name in hall.rooms.keys().sorted() {
       turn = hall.rooms.at(name).computer_turn() else continue
       _ = tasks.sleep(2s)
@@ -245,12 +170,15 @@ fn expect_no_leak(command: Command) {
   // has a computer player too.
   var hall = full_hall()
   for client in 1..=5 {
-    _ = hall.take_step(:command(client, :join("p{client}", if client <= 3 { "x" } else { "y" })))
+    _ = take_step(
+      edit hall,
+      :command(client, :join("p{client}", if client <= 3 { "x" } else { "y" })),
+    )
   }
 
-  for client in [1, 4] { _ = hall.take_step(:command(client, :bot(:hard))) }
-  _ = hall.take_step(:command(1, :start))
-  _ = hall.take_step(:wait)
+  for client in [1, 4] { _ = take_step(edit hall, :command(client, :bot(:hard))) }
+  _ = take_step(edit hall, :command(1, :start))
+  _ = take_step(edit hall, :wait)
   for actor in 1..=6 {
     for viewer in 1..=6 {
       var real = copy hall, other = copy hall
@@ -286,9 +214,14 @@ test "each client has its own seat and hand, and hears from its own table alone"
   (is_skilled, is_mixed) = (each(true, false), each(false, true))
   var hall = full_hall(), hands_shown = 0
   for _ in 0..if is_mixed { 6000 } else { 3000 } {
-    step = if is_mixed { hall.choose_mixed_step(is_skilled) } else { hall.choose_step(is_skilled) }
+    step = if is_mixed {
+      choose_mixed_step(hall, is_skilled)
+    } else {
+      choose_step(hall, is_skilled)
+    }
+
     before = copy hall
-    sent = hall.take_step(step)
+    sent = take_step(edit hall, step)
     hall.expect_seats_in_order()
 
     actor: ClientId? = match step {
@@ -345,12 +278,12 @@ test "tables always shows the first twenty waiting tables as they are now, and c
     client = pick(hall.clients.keys().sorted())
     step: Step = match Random.below(10) {
       0 => :command(client, :join("p{client}", "t{Random.below(crowd)}"))
-      1 => hall.choose_mixed_step(is_skilled: true)
-      else => hall.choose_step(is_skilled: true, moves_in_ten)
+      1 => choose_mixed_step(hall, is_skilled: true)
+      else => choose_step(hall, is_skilled: true, moves_in_ten)
     }
 
     if step is :command(mover, _) and not hall.clients.has(mover) { continue }
-    hall.apply(step)
+    apply(edit hall, step)
     expect hall.listing() == hall.slow_listing()
     counts.add(hall.rooms.count((_, room) => not room.is_playing()))
   }
@@ -358,24 +291,23 @@ test "tables always shows the first twenty waiting tables as they are now, and c
   expect counts.has_all(Set.of(if crowd > 20 { [19, 20, 21] } else { [0, 1, 2] }))
 }
 
-fn Hall.has_turn(self, client: ClientId) -> Bool {
-  @clients.at(client).room is some(name)
-    and game_in(@rooms.at(name)) is some(running)
-    and @rooms.at(name).members[running.turn].client == client
-}
-
 test "however far behind a client is, others can't end its connection, and unseat it only for time"
     with Random = FakeRandom {} {
   (is_skilled, is_mixed) = (each(true, false), each(false, true))
   var hall = full_hall(), longest_backlog = 0
   for _ in 0..5000 {
-    step = if is_mixed { hall.choose_mixed_step(is_skilled) } else { hall.choose_step(is_skilled) }
+    step = if is_mixed {
+      choose_mixed_step(hall, is_skilled)
+    } else {
+      choose_step(hall, is_skilled)
+    }
+
     before = copy hall
-    hall.apply(step)
+    apply(edit hall, step)
     for client in before.clients.keys() {
       if step is :command(actor, _) | :reconnect(actor) and actor == client { continue }
       row = hall.clients.at(client)
-      is_timed_out = step is :command(_, :timeout) and before.has_turn(client)
+      is_timed_out = step is :command(_, :timeout) and has_turn(before, client)
       expect not row.outbox.is_closed
       expect row.room == before.clients.at(client).room or is_timed_out
       longest_backlog = max(longest_backlog, row.outbox.text.size)
@@ -392,10 +324,10 @@ test "a computer player moves once in each of its turns, after one to two second
     with Random = FakeRandom {} {
   var hall = full_hall(), began = Map<Text, MonotonicTime>(), moves = 0, extra_turns = 0
   for _ in 0..12_000 {
-    step = hall.choose_mixed_step(is_skilled: true)
+    step = choose_mixed_step(hall, is_skilled: true)
     if step is :wait { continue }  // That would stop the whole server for three minutes.
     before = copy hall
-    sent = hall.take_step(step)
+    sent = take_step(edit hall, step)
     now = Clock.monotonic()
     for name in hall.rooms.keys() {
       person = hall.rooms.at(name).members.first_where(member => sent.has(member.client))
@@ -422,7 +354,7 @@ test "a computer player moves once in each of its turns, after one to two second
 fn longest_name(client: ClientId) -> Text { "{client}".repeat(16) }
 
 fn Hall.expect_all_hear(edit self, client: ClientId, command: Command, phrase: Str) {
-  sent = @take_step(:command(client, command))
+  sent = take_step(edit self, :command(client, command))
   for member in @rooms.at("x").members {
     expect sent[member.client].contains(phrase) and not sent[member.client].contains("missed")
   }
@@ -434,7 +366,7 @@ test "players who take their turns hear everything at once, however fast they pl
   (players, does_one_rejoin) = (each(2, 6), each(false, true))
   var hall = full_hall()
   for client in 1..=players {
-    _ = hall.take_step(:command(client, :join(longest_name(client), "x")))
+    _ = take_step(edit hall, :command(client, :join(longest_name(client), "x")))
   }
 
   for _ in 0..100 {
@@ -474,7 +406,7 @@ test "32 KB may wait for a client, and after that it skips to the latest news" {
 fn ann_holding(hand: Str, stock: Str = "D D B A") -> Hall {
   var hall = full_hall()
   for command in [Command.join("ann", "main"), :bot(:normal), :start] {
-    _ = hall.take_step(:command(1, command))
+    _ = take_step(edit hall, :command(1, command))
   }
 
   var running = game_in(hall.rooms.at("main")) else panic("a game is running")
@@ -484,7 +416,7 @@ fn ann_holding(hand: Str, stock: Str = "D D B A") -> Hall {
 }
 
 fn Hall.reply_to_ann(edit self, line: Str) -> Text {
-  @take_step(:command(1, commands.parse(line)))[1]
+  take_step(edit self, :command(1, commands.parse(line)))[1]
 }
 
 test "a pass says what would have risen, from the hand as it was before the draw" {
@@ -534,19 +466,19 @@ test "a move that empties the stock still says what would have risen" {
 // Clients 2 and up play against client 1 as fast as they can, and make all the news that they can.
 // Returns once it's her turn.
 fn Hall.play_against_ann(edit self, players: Int, name_size: Size) {
-  while not @has_turn(1) {
+  while not has_turn(self, 1) {
     running = game_in(@rooms.at("x")) else {
       for client in 2..=players {
-        @apply(:command(client, :join("{client}".repeat(name_size), "x")))
+        apply(edit self, :command(client, :join("{client}".repeat(name_size), "x")))
       }
 
-      @apply(:command(2, :start))
+      apply(edit self, :command(2, :start))
       continue
     }
 
     mover = @rooms.at("x").members[running.turn].client
     chord = chord_from(running.seats[running.turn].hand)
-    @apply(:command(mover, if chord is some(held) { :play(held) } else { :pass }))
+    apply(edit self, :command(mover, if chord is some(held) { :play(held) } else { :pass }))
   }
 }
 
@@ -557,25 +489,25 @@ test "strangers who play and walk out can't put a slow reader a minute behind, i
   set_time_limit(120s)
   (players, ticks_per_exit) = (each(2, 3, 6), each(1, 5, 30, 100))
   var hall = full_hall(), unread = "", latest = "", longest_backlog = 0
-  hall.apply(:command(1, :join("ann", "x")))
+  apply(edit hall, :command(1, :join("ann", "x")))
   for tick in 0..6000 {
     // Short names make walking out cheap, and long ones make each round long.
     name_size = if tick < 3000 { 1 } else { 16 }
     hall.play_against_ann(players, name_size)
     if Random.below(ticks_per_exit) == 0 {
-      for client in 2..=players { hall.apply(:command(client, :leave)) }
+      for client in 2..=players { apply(edit hall, :command(client, :leave)) }
       hall.play_against_ann(players, name_size)
     }
 
-    for client in 2..=players { _ = hall.take_text(client) }
-    unread.add(hall.take_text(1))
+    for client in 2..=players { _ = take_text(edit hall, client) }
+    unread.add(take_text(edit hall, 1))
     longest_backlog = max(longest_backlog, unread.size)
 
     _ = tasks.sleep(100ms)
     piece = copy unread.first_bytes(100)
     unread = copy unread[piece.size..]
     latest = latest.last_bytes(9) + piece
-    if latest.contains("Your turn.") { hall.apply(:command(1, :pass)) }
+    if latest.contains("Your turn.") { apply(edit hall, :command(1, :pass)) }
   }
 
   expect longest_backlog < 55_000
