@@ -19,172 +19,8 @@ pub fn room_name_of(hall: Hall, client: ClientId) -> Text? { hall.clients.get(cl
 
 pub fn rooms_in(hall: Hall) -> read Table<Text, Room> { hall.rooms }
 
-// Gives each table the game that it has in `real`, but changes every card that the viewer may not
-// see by the end of this step.
-fn Hall.copy_games_with_other_secrets(edit self, real: Hall, viewer: ClientId, step: Step) {
-  shown: List<Note> = if step is :command(_, :play(chord)) { chord.notes } else { [] }
-  drawn = match step {
-    :command(client, :play(_)) if client == viewer => 2
-    :command(client, :pass) if client == viewer => 1
-    else => 0
-  }
-
-  for name in real.rooms.keys().sorted() {
-    running = game_in(real.rooms.at(name)) else continue
-    seat = real.rooms.at(name).members.find_where(member => member.client == viewer)
-    replace_game(edit @rooms.at_to_edit(name), with_other_secrets(running, seat, shown, drawn))
-  }
-}
-
-fn without_hand(view: Str) -> Text {
-  view.lines()
-    .filter(line => not line.starts_with("  hand ") and not line.starts_with("     "))
-    .join("\n")
-}
-
-// Takes a step in two halls that differ in all that a viewer may not see, and returns what the
-// viewer is sent.
-fn compare_step(edit real: Hall, edit other: Hall, viewer: ClientId, step: Step) -> Text {
-  other.copy_games_with_other_secrets(real, viewer, step)
-  seen = take_step(edit real, step).get(viewer) else ""
-  seen_in_other = take_step(edit other, step).get(viewer) else ""
-  if step is :command(_, :start) {
-    // Each hall shuffles for itself, so the viewer is dealt other cards too.
-    expect without_hand(seen) == without_hand(seen_in_other)
-  } else {
-    expect seen == seen_in_other
-  }
-
-  seen
-}
-
-// Returns all that a viewer is sent over a run of random steps.
-fn compare_worlds(steps: Int, is_skilled: Bool, moves_in_ten: Int = 7) -> Text {
-  var real = full_hall(), other = full_hall(), transcript = ""
-  for _ in 0..steps {
-    viewer = real.clients.keys().min() else panic("there are six clients")
-    step = choose_step(real, is_skilled, moves_in_ten)
-    transcript.add(compare_step(edit real, edit other, viewer, step))
-  }
-
-  transcript
-}
-
-test "nothing that a client is sent depends on the stock's cards, or on another's hand"
-    with Random = FakeRandom {} {
-  transcript = compare_worlds(3000, is_skilled: true)
-    + compare_worlds(6000, is_skilled: false)
-    + compare_worlds(3000, is_skilled: false, moves_in_ten: 10)  // Nobody leaves these games early.
-
-  // The viewer did get to hear of each of these.
-  phrases: List<Str> = [
-    "Everyone is dealt",
-    "You drew",
-    "chord rose",
-    "chord fell",
-    "chord hovered",
-    "passes",
-    "could have played",
-    "held no chord",
-    "full lap",
-    "too few for a chord",
-    "calls time",
-    "leaves the table",
-    "the last card",
-    "stock has run out",
-    "Everyone else has left",
-    "You don't hold",
-    "isn't your turn",
-    "to go",
-    "middle of a game",
-    "Not during a game",
-    "No table is waiting",
-  ]
-  expect phrases.filter(phrase => not transcript.contains(phrase)) == []
-}
-
-test "nor does it with computer players at the table, between their moves"
-    with Random = FakeRandom {} {
-  var real = full_hall(), transcript = ""
-  for _ in 0..6000 {
-    viewer = real.clients.keys().min() else panic("there are six clients")
-    step = choose_mixed_step(real, is_skilled: true)
-    if step is :tick {
-      _ = take_step(edit real, step)
-    } else {
-      var other = copy real
-      transcript.add(compare_step(edit real, edit other, viewer, step))
-    }
-  }
-
-  phrases: List<Str> = ["hard-1 sits down", "-1 leaves", "-1 to rise", "No computer player"]
-  expect phrases.filter(phrase => not transcript.contains(phrase)) == []
-}
-
-// Returns what each client hears of a room's next computer move, apart from their own hand. The
-// dice fall the same way for the same `luck`.
-fn hear_computer(take hall: Hall, room_name: Text, luck: Int) -> List<Text> {
-  var tx = Tx.for_test()
-  with Random = FakeRandom {} {
-    for _ in 0..luck { _ = Random.below(2) }
-    hall.move_computer(edit tx, room_name)
-  }
-
-  hall.clients.keys().sorted().map(client => without_hand(take_text(edit hall, client)))
-}
-
-test "a computer player's move doesn't depend on the stock's cards, or on another's hand"
-    with Random = FakeRandom {} {
-  var hall = full_hall(), moves = 0
-  for _ in 0..6000 {
-    _ = take_step(edit hall, choose_mixed_step(hall, is_skilled: true))
-    for name in hall.rooms.keys().sorted() {
-      turn = hall.rooms.at(name).computer_turn() else continue
-      _ = tasks.sleep(2s)
-      var other = copy hall
-      other.copy_games_with_other_secrets(hall, turn.id, :tick)
-      luck = Random.below(100)
-      news = hear_computer(hall, name, luck)
-      expect news == hear_computer(other, name, luck) and news.any(text => text != "")
-      moves += 1
-    }
-  }
-
-  expect moves > 500
-}
-
-// The command is generated from its type, so this tries a new one without being told of it.
-test "no command, from anyone, tells anyone of a hidden card" (command: Command)
-    with Random = FakeRandom {} {
-  expect_no_leak(command)
-}
-
-// A short run may generate no chord, and seldom generates a computer player's name.
-test "nor does a command that names a chord or a computer player" with Random = FakeRandom {} {
-  chord = helpers.chord("C F A")
-  expect_no_leak(each(Command.play(chord), :compare(chord, chord), :dismiss("hard-1")))
-}
-
-fn expect_no_leak(command: Command) {
-  // Three clients are in a game, two are waiting at another table, and one has no seat. Each table
-  // has a computer player too.
-  var hall = full_hall()
-  for client in 1..=5 {
-    _ = take_step(
-      edit hall,
-      :command(client, :join("p{client}", if client <= 3 { "x" } else { "y" })),
-    )
-  }
-
-  for client in [1, 4] { _ = take_step(edit hall, :command(client, :bot(:hard))) }
-  _ = take_step(edit hall, :command(1, :start))
-  _ = take_step(edit hall, :wait)
-  for actor in 1..=6 {
-    for viewer in 1..=6 {
-      var real = copy hall, other = copy hall
-      _ = compare_step(edit real, edit other, viewer, :command(actor, command))
-    }
-  }
+pub fn replace_game_at(edit hall: Hall, room_name: Text, running: game.Game) {
+  replace_game(edit hall.rooms.at_to_edit(room_name), running)
 }
 
 // The cards in the hand rows of a view.

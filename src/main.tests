@@ -1,9 +1,7 @@
 // These tests run the real main on a simulated network and clock.
 import tasks
 import server/scenarios { checkpoint, close, send_sigterm, wait, write_bytes, write_bytes_until }
-import ./chords { Note }
-import ./helpers
-import ./tests/scene { connect, receive, seat, send, with_server }
+import ./tests/scene { choose_move, connect, receive, seat, send, with_server }
 import ./wording
 
 test "a mistake is explained, and the connection stays open until quit" with scenarios {
@@ -86,14 +84,6 @@ test "of those who join at once, one gets a name, and six get seats" with scenar
   })
 }
 
-// Reads the table's chord and the hand from a player's view, and answers as a player would.
-fn choose_move(view: Str) -> Text {
-  (top, hand) = (view.cut_text("  table ").1 else panic("no table")).cut_text("hand")
-  notes = (hand else panic("no hand")).words().filter_map(word => chords.parse_note(word))
-  choice = helpers.rising_chord(helpers.chord(top.replace(".", "")), notes) else return "pass\n"
-  "{choice}\n"
-}
-
 test "a game is played to its end, from only what the players are shown" with scenarios {
   with_server(() => {
     names: List<Str> = ["ann", "bob", "cy"]
@@ -110,38 +100,6 @@ test "a game is played to its end, from only what the players are shown" with sc
     expect seen.contains("That was the last card.")
     _ = receive("ann")
     expect send("ann", "start\n").contains("bob to rise from C E G.")
-  })
-}
-
-fn notes_between(text: Str, start: Str, end: Str) -> List<Note> {
-  rest = text.cut_text(start).1 else panic("the text has that part")
-  helpers.notes_of(rest.cut_text(end).0)
-}
-
-test "an onlooker can't tell from the beaten chords which cards will be drawn" with scenarios {
-  with_server(() => {
-    names: List<Str> = ["a", "b", "c", "d", "e", "f"]
-    seat(names)
-    _ = send("a", "start\n")
-
-    // The players beat five chords, and then pass until the stock runs out.
-    var beaten = List<Note>(), drawn = List<Note>(), rises = 0
-    for move in 0..100 {
-      name = names[move % 6]
-      _ = receive(name)
-      view = send(name, "look\n")
-      if not view.contains("Your turn") { continue }
-      news = send(name, if rises < 5 { choose_move(view) } else { "pass\n" })
-      if news.contains("the chord rose") {
-        beaten += notes_between(news, "From ", " to ")
-        rises += 1
-      } else {
-        drawn += notes_between(news, "You drew ", ".")
-      }
-    }
-
-    expect drawn.size == 33 + beaten.size and rises == 5
-    expect drawn[33..].sorted() != beaten.sorted()
   })
 }
 
@@ -166,33 +124,6 @@ test "each command is refused at the wrong time" with scenarios {
       .ends_with("That table is in the middle of a game. Start another with: join NAME TABLE\n")
     expect send("cy", "tables\n").starts_with("No table is waiting")
     expect send("cy", "join cy attic\n").starts_with("cy sits down")
-  })
-}
-
-test "a refusal, which can tell of a hand, is heard by its own player alone" with scenarios {
-  with_server(() => {
-    connect(["cy"])
-    seat(["ann", "bob"])
-
-    // Nearly every deal leaves ann without some note. Bob sits down again if this one doesn't.
-    var missing = List<Note>()
-    loop {
-      hand = send("ann", "start\n").cut_text("  hand ").1 else panic("ann is dealt a hand")
-      held = helpers.notes_of(hand.replace(".", ""))
-      missing = helpers.every_note.filter(note => not held.has(note))
-      if not missing.is_empty() { break }
-      _ = send("bob", "leave\njoin bob\n")
-      _ = receive("ann")
-    }
-
-    _ = receive("bob")
-    unheld = chords.spell([missing[0], chords.turn(missing[0], 1), chords.turn(missing[0], 2)])
-    expect send("ann", "{unheld}\n").starts_with("You don't hold")
-    for line in ["C C E", "C E H", "dance", "start", "timeout", "compare C E G to C F A"] {
-      expect send("ann", "{line}\n").lines().size == 1
-    }
-
-    expect receive("bob") == "" and receive("cy") == ""
   })
 }
 

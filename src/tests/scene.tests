@@ -5,6 +5,8 @@
 import net
 import tasks
 import server/scenarios { write_bytes }
+import ../chords
+import ../helpers
 import ../main
 import ../wording
 
@@ -58,4 +60,12 @@ pub fn RawClient.read_until_pause(self) -> Text {
 pub fn RawClient.ask(self, text: Str) -> Text {
   @type_in(text)
   @read_until_pause()
+}
+
+// Reads the table's chord and the hand from a player's view, and answers as a player would.
+pub fn choose_move(view: Str) -> Text {
+  (top, hand) = (view.cut_text("  table ").1 else panic("no table")).cut_text("hand")
+  notes = (hand else panic("no hand")).words().filter_map(word => chords.parse_note(word))
+  choice = helpers.rising_chord(helpers.chord(top.replace(".", "")), notes) else return "pass\n"
+  "{choice}\n"
 }
