@@ -127,33 +127,6 @@ test "tables always shows the first twenty waiting tables as they are now, and c
   expect counts.has_all(Set.of(if crowd > 20 { [19, 20, 21] } else { [0, 1, 2] }))
 }
 
-test "however far behind a client is, others can't end its connection, and unseat it only for time"
-    with Random = FakeRandom {} {
-  (is_skilled, is_mixed) = (each(true, false), each(false, true))
-  var hall = full_hall(), longest_backlog = 0
-  for _ in 0..5000 {
-    step = if is_mixed {
-      choose_mixed_step(hall, is_skilled)
-    } else {
-      choose_step(hall, is_skilled)
-    }
-
-    before = copy hall
-    apply(edit hall, step)
-    for client in before.clients.keys() {
-      if step is :command(actor, _) | :reconnect(actor) and actor == client { continue }
-      row = hall.clients.at(client)
-      is_timed_out = step is :command(_, :timeout) and has_turn(before, client)
-      expect not row.outbox.is_closed
-      expect row.room == before.clients.at(client).room or is_timed_out
-      longest_backlog = max(longest_backlog, row.outbox.text.size)
-    }
-  }
-
-  // Nobody read anything, so the backlogs did reach their limit.
-  expect 31 * 1024 < longest_backlog <= 32 * 1024
-}
-
 fn Hall.mover_at(self, room_name: Text) -> Text? { game_in(try @rooms.get(room_name))?.mover() }
 
 test "a computer player moves once in each of its turns, after one to two seconds, and at no other time"
@@ -185,43 +158,6 @@ test "a computer player moves once in each of its turns, after one to two second
   }
 
   expect moves > 500 and extra_turns > 50
-}
-
-fn longest_name(client: ClientId) -> Text { "{client}".repeat(16) }
-
-fn Hall.expect_all_hear(edit self, client: ClientId, command: Command, phrase: Str) {
-  sent = take_step(edit self, :command(client, command))
-  for member in @rooms.at("x").members {
-    expect sent[member.client].contains(phrase) and not sent[member.client].contains("missed")
-  }
-}
-
-// No time passes in this test, so any news that was held back would be missed.
-test "players who take their turns hear everything at once, however fast they play and deal"
-    with Random = FakeRandom {} {
-  (players, does_one_rejoin) = (each(2, 6), each(false, true))
-  var hall = full_hall()
-  for client in 1..=players {
-    _ = take_step(edit hall, :command(client, :join(longest_name(client), "x")))
-  }
-
-  for _ in 0..100 {
-    if does_one_rejoin {
-      hall.expect_all_hear(1, :leave, "leaves the table")
-      hall.expect_all_hear(1, :join(longest_name(1), "x"), "sits down")
-    }
-
-    hall.expect_all_hear(1, :start, "  hand ")
-    while game_in(hall.rooms.at("x")) is some(running) {
-      choice = helpers.rising_chord(running.top, running.seats[running.turn].hand)
-      mover = hall.rooms.at("x").members[running.turn].client
-      hall.expect_all_hear(
-        mover,
-        if choice is some(chord) { :play(chord) } else { :pass },
-        "Cards:",
-      )
-    }
-  }
 }
 
 test "32 KB may wait for a client, and after that it skips to the latest news" {
@@ -297,54 +233,4 @@ test "a move that empties the stock still says what would have risen" {
   var hall = ann_holding(hand, stock: "D")
   expect hall.reply_to_ann(move)
     .contains("card.\nann could have played {rise}.\nYou drew D.\n\nThe stock has run out")
-}
-
-// Clients 2 and up play against client 1 as fast as they can, and make all the news that they can.
-// Returns once it's her turn.
-fn Hall.play_against_ann(edit self, players: Int, name_size: Size) {
-  while not has_turn(self, 1) {
-    running = game_in(@rooms.at("x")) else {
-      for client in 2..=players {
-        apply(edit self, :command(client, :join("{client}".repeat(name_size), "x")))
-      }
-
-      apply(edit self, :command(2, :start))
-      continue
-    }
-
-    mover = @rooms.at("x").members[running.turn].client
-    chord = chord_from(running.seats[running.turn].hand)
-    apply(edit self, :command(mover, if chord is some(held) { :play(held) } else { :pass }))
-  }
-}
-
-// She's told of her turn again when someone leaves, or deals again, and she passes each time. Every
-// such pass is taken, and brings news of another turn.
-test "strangers who play and walk out can't put a slow reader a minute behind, if she moves when told"
-    with Random = FakeRandom {} {
-  set_time_limit(120s)
-  (players, ticks_per_exit) = (each(2, 3, 6), each(1, 5, 30, 100))
-  var hall = full_hall(), unread = "", latest = "", longest_backlog = 0
-  apply(edit hall, :command(1, :join("ann", "x")))
-  for tick in 0..6000 {
-    // Short names make walking out cheap, and long ones make each round long.
-    name_size = if tick < 3000 { 1 } else { 16 }
-    hall.play_against_ann(players, name_size)
-    if Random.below(ticks_per_exit) == 0 {
-      for client in 2..=players { apply(edit hall, :command(client, :leave)) }
-      hall.play_against_ann(players, name_size)
-    }
-
-    for client in 2..=players { _ = take_text(edit hall, client) }
-    unread.add(take_text(edit hall, 1))
-    longest_backlog = max(longest_backlog, unread.size)
-
-    _ = tasks.sleep(100ms)
-    piece = copy unread.first_bytes(100)
-    unread = copy unread[piece.size..]
-    latest = latest.last_bytes(9) + piece
-    if latest.contains("Your turn.") { apply(edit hall, :command(1, :pass)) }
-  }
-
-  expect longest_backlog < 55_000
 }

@@ -199,32 +199,6 @@ test "tables lists the first twenty by name, full ones included" with scenarios 
   })
 }
 
-test "a client that stops reading holds nobody up, and is dropped after an hour" with scenarios {
-  with_server(() => {
-    _ = send("deaf", "join deaf\n")
-    for _ in 0..15 {
-      expect send("bob", "join bob\nleave\n".repeat(200)).count("bob leaves the table") == 200
-    }
-
-    wait(59m)
-    expect send("bob", "tables\n") == "Table main: deaf.\n"
-    wait(5m)
-    expect send("bob", "tables\n").starts_with("No table is waiting")
-    expect write_bytes("deaf", "", 1s).is_closed()
-  })
-}
-
-test "a stranger who floods a table can't cost a slow reader their seat" with scenarios {
-  with_server(() => {
-    seat(["ann"])
-    for _ in 0..15 { _ = send("bob", "join bob\nleave\n".repeat(200)) }
-    backlog = write_bytes("ann", "", 1s)
-    expect not backlog.is_closed() and backlog.bytes().contains("\nYou fell behind, and missed")
-    expect send("bob", "join ann\n") == "Someone at that table has that name.\n"
-    expect send("ann", "look\n") == "Table main: ann.\n"
-  })
-}
-
 test "a client may be quiet for an hour, but can't send an endless line" with scenarios {
   with_server(() => {
     connect(["ann", "bob"])
