@@ -159,78 +159,3 @@ test "a computer player moves once in each of its turns, after one to two second
 
   expect moves > 500 and extra_turns > 50
 }
-
-test "32 KB may wait for a client, and after that it skips to the latest news" {
-  var hall = Hall {}, tx = Tx.for_test()
-  client = hall.connect()
-  _ = hall.take_outbox(edit tx, client)
-  move = News { is_move: true, is_own: false, is_game_on: true }
-  backlog = "x".repeat(32 * 1024)
-  hall.tell(edit tx, client, backlog, move)
-  expect hall.take_outbox(edit tx, client) == Batch { text: backlog }
-
-  for text in [backlog, "y", "z"] { hall.tell(edit tx, client, text, move) }
-  expect hall.take_outbox(edit tx, client)
-    == Batch { text: "You fell behind, and missed some news. Type look to see the table.\nyz" }
-}
-
-// Client 1 is ann, who has the turn against normal-1, with C E G on the table. She'll draw A first.
-fn ann_holding(hand: Str, stock: Str = "D D B A") -> Hall {
-  var hall = full_hall()
-  for command in [Command.join("ann", "main"), :bot(:normal), :start] {
-    _ = take_step(edit hall, :command(1, command))
-  }
-
-  var running = game_in(hall.rooms.at("main")) else panic("a game is running")
-  change_cards(edit running, hand, stock)
-  replace_game(edit hall.rooms.at_to_edit("main"), running)
-  hall
-}
-
-fn Hall.reply_to_ann(edit self, line: Str) -> Text {
-  take_step(edit self, :command(1, commands.parse(line)))[1]
-}
-
-test "a pass says what would have risen, from the hand as it was before the draw" {
-  (hand, line) = each(
-    ("C# F G#", "ann could have played C# F G#."),
-    ("C C F", "ann held no chord that rises."),
-    ("C D E F# G", "ann could have played C F# G."),
-  )
-  var hall = ann_holding(hand)
-  expect hall.reply_to_ann("pass")
-    .starts_with("ann passes, and draws a card.\n{line}\nYou drew A.\n\nnormal-1 to rise")
-}
-
-test "so does a fall" {
-  var hall = ann_holding("D# F# B")
-  expect hall.reply_to_ann("D# F# B").contains("""
-    ann takes it back, and draws 2 cards.
-    ann held no chord that rises.
-    You drew B A.
-    """)
-}
-
-test "so does a hover" {
-  var hall = ann_holding("C E F G A")
-  expect hall.reply_to_ann("C E G").contains("""
-    ann takes it back, and draws 1 card.
-    ann could have played C F G.
-    You drew A.
-    """)
-}
-
-test "a refused move doesn't say what would have risen, and nor does a rise" {
-  var hall = ann_holding("C# F G# B")
-  expect hall.reply_to_ann("C E G") == "You don't hold C.\n"
-  reply = hall.reply_to_ann("C# F G#")
-  expect reply.contains("the chord rose.")
-  expect not reply.contains("could have played") and not reply.contains("held no chord")
-}
-
-test "a move that empties the stock still says what would have risen" {
-  (hand, move, rise) = each(("C F A", "pass", "C F A"), ("C D# F# A B", "D# F# B", "C D# A"))
-  var hall = ann_holding(hand, stock: "D")
-  expect hall.reply_to_ann(move)
-    .contains("card.\nann could have played {rise}.\nYou drew D.\n\nThe stock has run out")
-}

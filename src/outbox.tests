@@ -82,3 +82,15 @@ test "a flood after a game is held back like any other, but the next deal isn't"
   outbox.add_news("deals", News { ..seating, is_game_on: true }, now)
   expect outbox.take_batch(now).text == "ydeals"
 }
+
+test "32 KB may wait for a client, and after that it skips to the latest news" {
+  now = Clock.monotonic()
+  var outbox = Outbox("")
+  backlog = "x".repeat(32 * 1024)
+  outbox.add_news(backlog, move, now)
+  expect outbox.take_batch(now) == Batch { text: backlog }
+
+  for text in [backlog, "y", "z"] { outbox.add_news(text, move, now) }
+  expect outbox.take_batch(now)
+    == Batch { text: "You fell behind, and missed some news. Type look to see the table.\nyz" }
+}
