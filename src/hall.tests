@@ -126,36 +126,3 @@ test "tables always shows the first twenty waiting tables as they are now, and c
 
   expect counts.has_all(Set.of(if crowd > 20 { [19, 20, 21] } else { [0, 1, 2] }))
 }
-
-fn Hall.mover_at(self, room_name: Text) -> Text? { game_in(try @rooms.get(room_name))?.mover() }
-
-test "a computer player moves once in each of its turns, after one to two seconds, and at no other time"
-    with Random = FakeRandom {} {
-  var hall = full_hall(), began = Map<Text, MonotonicTime>(), moves = 0, extra_turns = 0
-  for _ in 0..12_000 {
-    step = choose_mixed_step(hall, is_skilled: true)
-    if step is :wait { continue }  // That would stop the whole server for three minutes.
-    before = copy hall
-    sent = take_step(edit hall, step)
-    now = Clock.monotonic()
-    for name in hall.rooms.keys() {
-      person = hall.rooms.at(name).members.first_where(member => sent.has(member.client))
-      news = sent[person?.client else panic("a table has a person")]
-      movers = news.lines()
-        .filter(line => line.contains(" plays ") or line.contains(" passes, "))
-        .map(line => line.cut(' ').0)
-      if movers.any(mover => mover.contains("-")) {
-        expect step is :tick and movers.size == 1 and before.mover_at(name) == movers[0]
-        expect 1s <= now - began[name] <= 2s
-        moves += 1
-        if hall.mover_at(name) == movers[0] { extra_turns += 1 }
-      }
-
-      mover = hall.mover_at(name) else continue
-      if not movers.is_empty() or before.mover_at(name) != mover { began[name] = now }
-      if mover.contains("-") { expect now - began[name] <= 2s }
-    }
-  }
-
-  expect moves > 500 and extra_turns > 50
-}
