@@ -19,6 +19,8 @@ pub fn room_name_of(hall: Hall, client: ClientId) -> Text? { hall.clients.get(cl
 
 pub fn rooms_in(hall: Hall) -> read Table<Text, Room> { hall.rooms }
 
+pub fn listing_of(hall: Hall) -> Text { hall.listing() }
+
 pub fn replace_game_at(edit hall: Hall, room_name: Text, running: game.Game) {
   replace_game(edit hall.rooms.at_to_edit(room_name), running)
 }
@@ -92,37 +94,4 @@ test "each client has its own seat and hand, and hears from its own table alone"
   }
 
   expect hands_shown > 500
-}
-
-// What `tables` should say, worked out from every room.
-fn Hall.slow_listing(self) -> Text {
-  names = @rooms.keys_where((_, room) => not room.is_playing()).sorted()
-  if names.is_empty() {
-    return "No table is waiting for players. Start one with: join NAME\n"
-  }
-
-  lines = names.first_items(20).map(name => @rooms.at(name).summary()).join("")
-  if names.size > 20 { "{lines}And {names.size - 20} more.\n" } else { lines }
-}
-
-test "tables always shows the first twenty waiting tables as they are now, and counts the rest"
-    with Random = FakeRandom {} {
-  (crowd, moves_in_ten) = each((6, 10), (60, 7))
-  var hall = Hall {}, counts = Set<Int>()
-  for _ in 0..crowd { _ = hall.connect() }
-  for _ in 0..4000 {
-    client = pick(hall.clients.keys().sorted())
-    step: Step = match Random.below(10) {
-      0 => :command(client, :join("p{client}", "t{Random.below(crowd)}"))
-      1 => choose_mixed_step(hall, is_skilled: true)
-      else => choose_step(hall, is_skilled: true, moves_in_ten)
-    }
-
-    if step is :command(mover, _) and not hall.clients.has(mover) { continue }
-    apply(edit hall, step)
-    expect hall.listing() == hall.slow_listing()
-    counts.add(hall.rooms.count((_, room) => not room.is_playing()))
-  }
-
-  expect counts.has_all(Set.of(if crowd > 20 { [19, 20, 21] } else { [0, 1, 2] }))
 }
