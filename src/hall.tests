@@ -1,12 +1,8 @@
 import clock { FakeRandom }
-import ./chords { Chord, Note }
-import ./game { change_cards, with_other_secrets }
+import ./chords { Note }
 import ./helpers
 import ./room { game_in, replace_game }
-import ./tests/steps {
-  Step, apply, chord_from, choose_mixed_step, choose_step, full_hall, has_turn, pick, take_step,
-  take_text,
-}
+import ./tests/steps { choose_mixed_step, choose_step, full_hall, take_step }
 
 // These let other modules' tests look inside a hall.
 pub fn empty_hall() -> Hall { Hall {} }

@@ -1,7 +1,7 @@
-// Floods and slow readers, against the real main on a simulated network and clock.
+// A connection's life: typing ahead, going quiet, overlong lines, hanging up and a shutdown.
 import tasks
-import server/scenarios { wait }
-import ./tests/scene { RawClient, with_server }
+import server/scenarios { checkpoint, send_sigterm, wait }
+import ./tests/scene { RawClient, connect, receive, seat, send, with_server }
 import ./wording
 
 test "a client that types far ahead of its reading loses no answers, even once it has finished"
@@ -36,5 +36,71 @@ test "a client that reads none of its answers is dropped after an hour" with sce
     expect RawClient().ask("tables\n").ends_with("Table main: ann.\n")
     wait(3m)
     expect RawClient().ask("tables\n").contains("No table is waiting")
+  })
+}
+
+test "a client may be quiet for an hour, but can't send an endless line" with scenarios {
+  with_server(() => {
+    connect(["ann", "bob"])
+    expect send("bob", "x".repeat(300)) == "That line is too long. Goodbye.\n"
+    wait(59m)
+    expect receive("ann") == ""
+    wait(1m)
+    expect receive("ann") == "You've been quiet for too long. Goodbye.\n"
+  })
+}
+
+test "a line may have 256 bytes, and no more" with scenarios {
+  with_server(() => {
+    connect(["ann"])
+    expect send("ann", "{"help".pad_end(256)}\n") == wording.help
+    expect send("ann", "{"help".pad_end(257)}\n") == "That line is too long. Goodbye.\n"
+  })
+}
+
+test "hearing news isn't typing, and a player who is dropped for quiet loses their seat"
+    with scenarios {
+  with_server(() => {
+    seat(["ann", "bob"])
+    wait(40m)
+    expect send("bob", "compare C E G to C F A\n").contains("the chord rose")
+    _ = send("bob", "start\n")
+    wait(21m)
+    expect receive("ann").ends_with("You've been quiet for too long. Goodbye.\n")
+    expect receive("bob").starts_with("ann leaves the table.\n\nEveryone else has left. bob wins!")
+  })
+}
+
+test "a shutdown doesn't wait for an idle player" with scenarios {
+  with_server(() => {
+    _ = send("ann", "compare C E G to C F A\n")
+    since = checkpoint()
+    send_sigterm()
+    expect since.exit_codes() == [0]
+    elapsed_ms = checkpoint().at - since.at
+    expect elapsed_ms < 1000
+    expect receive("ann") == "The server is shutting down.\n"
+  })
+}
+
+test "a shutdown answers what has arrived, and names no winner" with scenarios {
+  with_server(() => {
+    seat(["ann", "bob"])
+    _ = send("ann", "start\n")
+    _ = receive("bob")
+    (reply, _) = tasks.all(() => send("ann", "help\n".repeat(20)), send_sigterm)
+    expect reply == wording.help.repeat(20) + "The server is shutting down.\n"
+    expect receive("bob") == "The server is shutting down.\n"
+  })
+}
+
+test "a shutdown doesn't wait for a computer player" with scenarios {
+  with_server(() => {
+    _ = send("ann", "join ann\nbot\nstart\npass\n")
+    since = checkpoint()
+    send_sigterm()
+    expect since.exit_codes() == [0]
+    expect checkpoint().at - since.at < 1000
+    expect receive("ann") == "The server is shutting down.\n"
   })
 }
