@@ -39,3 +39,53 @@ test "compare shows the pairing, however the notes are typed" with scenarios {
       """
   })
 }
+
+test "a command with a word too many is unknown, and play needs a chord" with scenarios {
+  with_server(() => {
+    connect(["ann"])
+    for line in ["help me", "look x", "start now", "quit now"] {
+      expect send("ann", "{line}\n") == "That isn't a command. Type help to see them.\n"
+    }
+
+    expect send("ann", "play\n") == "A chord is three or four different notes, such as C E G.\n"
+  })
+}
+
+test "extra spaces are ignored, and a command's word may be a name" with scenarios {
+  with_server(() => {
+    connect(["ann"])
+    expect send("ann", "\tjoin   Help  Tables \n") == "help sits down. Table tables: help.\n"
+    expect send("ann", "look\n") == "Table tables: help.\n"
+  })
+}
+
+test "compare shows a note that splits, or two that merge" with scenarios {
+  with_server(() => {
+    connect(["ann"])
+    expect send("ann", "compare C E G to C E G A\n") == """
+      From C E G to C E G A, the chord rose.
+        C>C 0, E>E 0, G>G 0, G>A +2  (moves 2, net +2)
+
+      """
+    expect send("ann", "compare C E G B to C E G\n") == """
+      From C E G B to C E G, the chord rose.
+        C>C 0, E>E 0, G>G 0, B>C +1  (moves 1, net +1)
+
+      """
+  })
+}
+
+test "a mistake in a line is refused first, even with no seat or during a game" with scenarios {
+  levels = "The levels are easy, normal and hard.\n"
+  with_server(() => {
+    connect(["ann", "ann again"])
+    expect send("ann", "bot wizard\n") == levels
+    _ = send("ann", "join ann\nbot\nstart\n")
+    expect send("ann", "bot wizard\n") == levels
+    expect send("ann", "dismiss nobody\n") == "That table is in the middle of a game.\n"
+    expect send("ann", "compare C E G\n") == "Give two chords, as in: compare C E G to C F A\n"
+    expect send("ann", "compare C E G to C F A\n") == "Not during a game. Trust your ear!\n"
+    expect send("ann again", "compare C E G to C F A\n")
+      .starts_with("From C E G to C F A, the chord rose.\n")
+  })
+}

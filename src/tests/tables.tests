@@ -37,6 +37,19 @@ test "a seat needs a plain name, and a client gets only one" with scenarios {
   })
 }
 
+test "a newcomer is refused for a game first, then for a full table, and only then for her name"
+    with scenarios {
+  with_server(() => {
+    connect(["ann", "other"])
+    _ = send("ann", "join ann\n" + "bot\n".repeat(5))
+    expect send("other", "join ann\n")
+      == "That table is full. Start another with: join NAME TABLE\n"
+    _ = send("ann", "start\n")
+    expect send("other", "join ann\n")
+      == "That table is in the middle of a game. Start another with: join NAME TABLE\n"
+  })
+}
+
 test "of those who join at once, one gets a name, and six get seats" with scenarios {
   with_server(() => {
     same = simulate(only: [], () => tasks.map_index(3, i => send("twin{i}", "join ann attic\n")))
