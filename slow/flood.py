@@ -9,14 +9,14 @@ import sys
 import time
 
 sys.path.insert(0, os.path.join(sys.path[0], "..", "test"))
-from driver import connect, fresh_server
+from driver import fresh_server
 from flood import SlowReader, flood_and_deal, try_floods
 
 
 async def pause(wakes):
     """Ann reads nothing at all."""
-    async with fresh_server() as port:
-        ann, eve = SlowReader(port), await connect(port)
+    async with fresh_server() as server:
+        ann, eve = SlowReader(server), await server.connect()
         dealt_at = await flood_and_deal(eve, 40000)
         if wakes:
             await asyncio.sleep(150)

@@ -5,30 +5,29 @@ The games all start together, so their moves fall due together. Meanwhile, one m
 commands as fast as the server will take them.
 """
 import asyncio
-import os
 import re
 import time
 
+from driver import fresh_server
+
 TABLES, MOVES = 200, 20
-PORT = int(os.environ["PORT"])
 
 
-async def sit(number):
-    reader, writer = await asyncio.open_connection("127.0.0.1", PORT)
-    writer.write(f"join ann table{number}\n".encode() + b"bot hard\n" * 5)
-    await reader.readuntil(b"hard-5 sits down")
-    return reader, writer
+async def sit(server, number):
+    ann = await server.connect()
+    await ann.ask(f"join ann table{number}\n" + "bot hard\n" * 5, "hard-5 sits down")
+    return ann
 
 
-async def play(reader, writer):
+async def play(ann):
     """Passes on each turn, and returns how long each computer move took."""
-    writer.write(b"start\n")
+    ann.send("start\n")
     pauses = []
-    while len(pauses) < MOVES and " wins!" not in (line := (await reader.readline()).decode()):
-        assert line and not re.search("chord (fell|hovered)", line), line
+    while len(pauses) < MOVES and " wins!" not in (line := await ann.line()):
+        assert not re.search("chord (fell|hovered)", line), line
         now = time.monotonic()
         if line.startswith("Your turn."):
-            writer.write(b"pass\n")
+            ann.send("pass\n")
             passed, latest, moves = now, now, 0
         elif re.match(r"hard-\d (plays|passes)", line):
             # A move is timed from the pass here, so that a late read can't make it look early.
@@ -39,29 +38,22 @@ async def play(reader, writer):
     return pauses
 
 
-async def flood():
-    reader, writer = await asyncio.open_connection("127.0.0.1", PORT, limit=1 << 20)
+async def flood(server):
+    client = await server.connect()
     while True:
-        writer.write(b"tables\ncompare C E G B to D F A C\n" * 50 + b"leave\n")
-        await reader.readuntil(b"You aren't at a table")
+        lines = "tables\ncompare C E G B to D F A C\n" * 50
+        await client.ask(lines + "leave\n", "You aren't at a table")
 
 
 async def main():
-    server = await asyncio.create_subprocess_exec(
-        os.environ["PROGRAM"], "--listen", f"127.0.0.1:{PORT}", stdout=asyncio.subprocess.PIPE
-    )
-    try:
-        assert b"listening" in await server.stdout.readline()
-        tables = [await sit(number) for number in range(TABLES)]
-        flooding = asyncio.create_task(flood())
-        pauses = sum(await asyncio.gather(*(play(*table) for table in tables)), [])
+    async with fresh_server() as server:
+        people = [await sit(server, number) for number in range(TABLES)]
+        flooding = asyncio.create_task(flood(server))
+        pauses = sum(await asyncio.gather(*map(play, people)), [])
         assert not flooding.done(), flooding.exception()
         flooding.cancel()
         print(f"{len(pauses)} moves took from {min(pauses):.2f} to {max(pauses):.2f} s")
         assert max(pauses) <= 2
-    finally:
-        server.kill()
-        await server.wait()
 
 
 asyncio.run(asyncio.wait_for(main(), 240))

@@ -1,4 +1,4 @@
-"""What the scripts that test floods and crowds share."""
+"""How every script starts the built server, and talks to it."""
 import asyncio
 import contextlib
 import os
@@ -16,6 +16,9 @@ class Client:
         """Returns all that arrives, up to and including `end`."""
         return (await self.reader.readuntil(end.encode())).decode()
 
+    async def line(self):
+        return await self.until("\n")
+
     async def ask(self, text, end="\n"):
         self.send(text)
         return await self.until(end)
@@ -24,21 +27,27 @@ class Client:
         self.writer.close()
 
 
-async def connect(port):
-    """Returns a client that has read the welcome."""
-    client = Client(*await asyncio.open_connection("127.0.0.1", port, limit=1 << 24))
-    await client.until("add a computer player.\n")
-    return client
+class Server:
+    def __init__(self, process, port):
+        self.process, self.address = process, ("127.0.0.1", port)
+
+    async def connect(self):
+        """Returns a client that has read the welcome."""
+        client = Client(*await asyncio.open_connection(*self.address, limit=1 << 24))
+        await client.until("add a computer player.\n")
+        return client
 
 
 @contextlib.asynccontextmanager
-async def fresh_server():
-    """Runs the built server, and gives its port."""
-    server = await asyncio.create_subprocess_exec(
-        os.environ["PROGRAM"], "--listen", "127.0.0.1:0", stdout=asyncio.subprocess.PIPE
+async def fresh_server(port=0):
+    """Runs the built server until the block ends. With port 0, it picks a free one."""
+    process = await asyncio.create_subprocess_exec(
+        os.environ["PROGRAM"], "--listen", f"127.0.0.1:{port}", stdout=asyncio.subprocess.PIPE
     )
     try:
-        yield int(re.search(rb"listening on .*:(\d+)", await server.stdout.readline())[1])
+        listening = re.search(rb"listening on .*:(\d+)", await process.stdout.readline())
+        yield Server(process, int(listening[1]))
     finally:
-        server.kill()
-        await server.wait()
+        if process.returncode is None:
+            process.kill()
+        await process.wait()

@@ -8,17 +8,17 @@ import itertools
 import socket
 import time
 
-from driver import connect, fresh_server
+from driver import fresh_server
 
 
 class SlowReader:
     """Ann, who sits at the main table."""
 
-    def __init__(self, port, buffer_size=None):
+    def __init__(self, server, buffer_size=None):
         self.socket, self.text = socket.socket(), ""
         if buffer_size:
             self.socket.setsockopt(socket.SOL_SOCKET, socket.SO_RCVBUF, buffer_size)
-        self.socket.connect(("127.0.0.1", port))
+        self.socket.connect(server.address)
         self.send("join ann\n")
         while "ann sits down" not in self.text:
             self.text += self.socket.recv(100).decode()
@@ -55,8 +55,8 @@ async def flood_and_deal(eve, pairs):
 
 
 async def learn_of_turn(pairs, buffer_size):
-    async with fresh_server() as port:
-        ann, eve = SlowReader(port, buffer_size), await connect(port)
+    async with fresh_server() as server:
+        ann, eve = SlowReader(server, buffer_size), await server.connect()
         reading = asyncio.create_task(ann.read_to_deal())
         dealt_at = await flood_and_deal(eve, pairs)
         wait = await asyncio.wait_for(reading, 60) - dealt_at
@@ -65,8 +65,8 @@ async def learn_of_turn(pairs, buffer_size):
 
 
 async def move_at_once(pause):
-    async with fresh_server() as port:
-        ann, eve = SlowReader(port), await connect(port)
+    async with fresh_server() as server:
+        ann, eve = SlowReader(server), await server.connect()
         reading = asyncio.create_task(ann.read_to_deal())
         await flood_and_deal(eve, 5000)
         await asyncio.sleep(5)
@@ -78,10 +78,10 @@ async def move_at_once(pause):
         await reading
 
 
-async def flood(port, number, lines, end):
+async def flood(server, number, lines, end):
     """Types these lines over and over until `end`, and now and then connects again."""
     while time.monotonic() < end:
-        stranger = await connect(port)
+        stranger = await server.connect()
         for _ in range(20):
             typed = f"join stranger{number}\n{lines}" * 20
             await stranger.ask(f"{typed}bot wizard\n", "The levels are")
@@ -89,7 +89,7 @@ async def flood(port, number, lines, end):
         stranger.close()
 
 
-async def play_games(port, games):
+async def play_games(server, games):
     """Has two programs pass in turn at another table, and checks every line of news."""
 
     async def play(me, name):
@@ -105,7 +105,7 @@ async def play_games(port, games):
                 news = await me.until("another game.\n" if stock == 1 else "Cards: ")
                 assert f"{mover} passes, and draws a card.\n" in news, news
 
-    a, b = await connect(port), await connect(port)
+    a, b = await server.connect(), await server.connect()
     await a.ask("join a side\n")
     await b.ask("join b side\n")
     began = time.monotonic()
@@ -114,12 +114,12 @@ async def play_games(port, games):
 
 
 async def outlast_strangers(lines, seconds):
-    async with fresh_server() as port:
-        ann, end = SlowReader(port), time.monotonic() + seconds
+    async with fresh_server() as server:
+        ann, end = SlowReader(server), time.monotonic() + seconds
         reading = asyncio.create_task(ann.read_to_deal())
-        floods = (flood(port, number, lines, end) for number in range(4))
-        playing_time, *_ = await asyncio.gather(play_games(port, 50), *floods)
-        eve = await connect(port)
+        floods = (flood(server, number, lines, end) for number in range(4))
+        playing_time, *_ = await asyncio.gather(play_games(server, 50), *floods)
+        eve = await server.connect()
         dismissals = "".join(f"dismiss easy-{number}\n" for number in range(1, 6))
         await eve.ask(f"join sweeper\n{dismissals}leave\n", "sweeper leaves")
         dealt_at = await deal(eve)

@@ -7,14 +7,14 @@ check what they're told would have risen too, and that they're told it of nobody
 import asyncio
 import functools
 import itertools
-import os
 import random
 import re
 import signal
 
+from driver import fresh_server
+
 NOTES = "C C# D D# E F F# G G# A A# B".split()
 TABLES, PLAYERS = 40, 6
-PORT = int(os.environ["PORT"])
 
 
 @functools.cache
@@ -53,25 +53,27 @@ def notes_in(text):
 
 
 class Player:
-    async def connect(self):
-        self.reader, self.writer = await asyncio.open_connection("127.0.0.1", PORT)
-        return self
+    """A client that ends its lines as telnet does, and checks each line that it reads."""
 
-    def send(self, line):
-        self.writer.write(line.encode() + b"\r\n")
+    def __init__(self, client):
+        self.client = client
 
-    async def until(self, pattern):
-        while line := (await self.reader.readline()).decode():
+    def type_in(self, line):
+        self.client.send(line + "\r\n")
+
+    async def read_to(self, pattern):
+        """Returns the next line that matches."""
+        while True:
+            line = await self.client.line()
             if heard := re.match(r"From (.*) to (.*), the chord (\w+)\.", line):
                 assert heard[3] == verdict(notes_in(heard[1]), notes_in(heard[2])), line
             if re.search(pattern, line):
                 return line
             assert not re.search("could have played|held no chord", line), line
-        raise AssertionError(f"the connection closed before {pattern!r}")
 
     async def play(self, name, rng, only_passes):
-        while "  table " in (line := await self.until(r"^  table | wins?!")):
-            top, hand = notes_in(line), notes_in(await self.until("^  hand "))
+        while "  table " in (line := await self.read_to(r"^  table | wins?!")):
+            top, hand = notes_in(line), notes_in(await self.read_to("^  hand "))
             choices = [c for size in (3, 4) for c in itertools.combinations(hand, size)]
             rng.shuffle(choices)
             # One play in five is a guess, so that chords fall and hover too.
@@ -79,22 +81,22 @@ class Player:
             chord = next((c for c in choices if is_guess or verdict(top, c) == "rose"), None)
             if only_passes:
                 chord = None
-            self.send(spell(rng.sample(chord, len(chord))) if chord else "pass")
+            self.type_in(spell(rng.sample(chord, len(chord))) if chord else "pass")
             if not chord or verdict(top, chord) != "rose":
-                await self.until(f"^{name} (passes|takes it back), ")
-                line = (await self.reader.readline()).decode()
+                await self.read_to(f"^{name} (passes|takes it back), ")
+                line = await self.client.line()
                 assert line == hindsight(name, top, choices), (line, top, hand)
         return line
 
 
-async def run_table(number, size=PLAYERS, only_passes=False):
-    players = [await Player().connect() for _ in range(size)]
+async def run_table(server, number, size=PLAYERS, only_passes=False):
+    players = [Player(await server.connect()) for _ in range(size)]
     for seat, player in enumerate(players):
-        player.send(f"join player{seat} table{number}")
-        await player.until(f"player{seat} sits down")
-    players[0].send("start")
+        player.type_in(f"join player{seat} table{number}")
+        await player.read_to(f"player{seat} sits down")
+    players[0].type_in("start")
     for player in players[1:]:
-        await player.until("^  hand ")  # They're shown the deal, but it isn't their turn.
+        await player.read_to("^  hand ")  # They're shown the deal, but it isn't their turn.
     endings = await asyncio.gather(
         *(p.play(f"player{i}", random.Random(number), only_passes) for i, p in enumerate(players))
     )
@@ -102,29 +104,22 @@ async def run_table(number, size=PLAYERS, only_passes=False):
     return players
 
 
-async def try_longest_lines():
-    client = await Player().connect()
-    client.send("compare C E G B to D F A C".ljust(256))
-    await client.until("the chord hovered")
-    client.send("x" * 1_000_000)
-    await client.until("too long")
+async def try_longest_lines(server):
+    player = Player(await server.connect())
+    player.type_in("compare C E G B to D F A C".ljust(256))
+    await player.read_to("the chord hovered")
+    player.type_in("x" * 1_000_000)
+    await player.read_to("too long")
 
 
 async def main():
-    server = await asyncio.create_subprocess_exec(
-        os.environ["PROGRAM"], "--listen", f"127.0.0.1:{PORT}", stdout=asyncio.subprocess.PIPE
-    )
-    try:
-        assert b"listening" in await server.stdout.readline()
-        tables = await asyncio.gather(*map(run_table, range(TABLES)))
-        await run_table(TABLES, size=2, only_passes=True)  # That makes the largest hands.
-        await try_longest_lines()
-        server.send_signal(signal.SIGTERM)
-        await tables[0][0].until("shutting down")
-        assert await server.wait() == 0
-    finally:
-        if server.returncode is None:
-            server.kill()
+    async with fresh_server() as server:
+        tables = await asyncio.gather(*(run_table(server, number) for number in range(TABLES)))
+        await run_table(server, TABLES, size=2, only_passes=True)  # That makes the largest hands.
+        await try_longest_lines(server)
+        server.process.send_signal(signal.SIGTERM)
+        await tables[0][0].read_to("shutting down")
+        assert await server.process.wait() == 0
 
 
 asyncio.run(asyncio.wait_for(main(), 120))

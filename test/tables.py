@@ -6,7 +6,7 @@ import resource
 import socket
 import time
 
-from driver import connect, fresh_server
+from driver import fresh_server
 
 CROWD = 10_000
 
@@ -21,8 +21,8 @@ LINES = [
 class Crowd:
     """These are plain sockets, since asyncio would take longer over them than the server does."""
 
-    def __init__(self, port):
-        self.people = [socket.create_connection(("127.0.0.1", port)) for _ in range(CROWD)]
+    def __init__(self, server):
+        self.people = [socket.create_connection(server.address) for _ in range(CROWD)]
 
     def send(self, text):
         for number, person in enumerate(self.people):
@@ -62,8 +62,8 @@ async def expect_list(client, tables, first, last, more):
 
 
 async def main():
-    async with fresh_server() as port:
-        ann, onlooker, crowd = await connect(port), await connect(port), Crowd(port)
+    async with fresh_server() as server:
+        ann, onlooker, crowd = await server.connect(), await server.connect(), Crowd(server)
         await ann.ask("join ann home\n")
         crowd.send("join p t{}\n")
         crowd.until(": p.\n")

@@ -4,7 +4,7 @@ import asyncio
 import random
 import time
 
-from driver import connect, fresh_server
+from driver import fresh_server
 
 CROWD = 450
 COMMANDS = [
@@ -13,16 +13,16 @@ COMMANDS = [
 ]
 
 
-async def arrive(port, delay):
+async def arrive(server, delay):
     await asyncio.sleep(delay)
     began = time.monotonic()
-    client = await connect(port)
+    client = await server.connect()
     return time.monotonic() - began, client
 
 
-async def welcome_crowd(port, history):
+async def welcome_crowd(server, history):
     await asyncio.sleep(1)
-    crowd = await asyncio.gather(*(arrive(port, 2 * i / CROWD) for i in range(CROWD)))
+    crowd = await asyncio.gather(*(arrive(server, 2 * i / CROWD) for i in range(CROWD)))
     longest = max(wait for wait, _ in crowd)
     print(f"after {history}, the longest wait was {longest:.2f} s")
     assert longest < 1
@@ -30,8 +30,8 @@ async def welcome_crowd(port, history):
         client.close()
 
 
-async def type_at_random(port, rng, lines, batch):
-    client = await connect(port)
+async def type_at_random(server, rng, lines, batch):
+    client = await server.connect()
     for _ in range(lines // batch):
         typed = "".join(f"{command}\n" for command in rng.choices(COMMANDS, k=batch))
         await client.ask(typed + "bot wizard\n", "The levels are")
@@ -40,22 +40,22 @@ async def type_at_random(port, rng, lines, batch):
 
 async def try_history(rng, connections, batch):
     lines, hangs_up = rng.randrange(5000, 20000) // connections, rng.random() < 0.5
-    async with fresh_server() as port:
-        typists = [type_at_random(port, rng, lines, batch) for _ in range(connections)]
+    async with fresh_server() as server:
+        typists = [type_at_random(server, rng, lines, batch) for _ in range(connections)]
         clients = await asyncio.gather(*typists)
         for client in clients if hangs_up else []:
             client.close()
-        await welcome_crowd(port, f"{connections} x {lines} lines, {batch} at a time")
+        await welcome_crowd(server, f"{connections} x {lines} lines, {batch} at a time")
 
 
 async def main():
-    async with fresh_server() as port:
-        ann = await connect(port)
+    async with fresh_server() as server:
+        ann = await server.connect()
         await ann.ask("join ann\n")
         for _ in range(3000):
             await ann.ask("look\n")
         ann.close()
-        await welcome_crowd(port, "3,000 looks")
+        await welcome_crowd(server, "3,000 looks")
 
     rng = random.Random(1)
     for connections in (1, 8):
