@@ -41,8 +41,7 @@ async def play(ann):
 async def flood(server):
     client = await server.connect()
     while True:
-        lines = "tables\ncompare C E G B to D F A C\n" * 50
-        await client.ask(lines + "leave\n", "You aren't at a table")
+        await client.ask_all("tables\ncompare C E G B to D F A C\n" * 50)
 
 
 async def main():

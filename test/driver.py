@@ -4,6 +4,10 @@ import contextlib
 import os
 import re
 
+# The protocol doesn't mark where a reply ends, so a script marks it by typing END_LINE last. That's
+# always refused with END_REPLY, which no other line gets, and it changes nothing.
+END_LINE, END_REPLY = "bot wizard\n", "The levels are easy, normal and hard.\n"
+
 
 class Client:
     def __init__(self, reader, writer):
@@ -22,6 +26,10 @@ class Client:
     async def ask(self, text, end="\n"):
         self.send(text)
         return await self.until(end)
+
+    async def ask_all(self, lines):
+        """Returns once the server has obeyed every one of these lines."""
+        await self.ask(lines + END_LINE, END_REPLY)
 
     def close(self):
         self.writer.close()

@@ -83,8 +83,7 @@ async def flood(server, number, lines, end):
     while time.monotonic() < end:
         stranger = await server.connect()
         for _ in range(20):
-            typed = f"join stranger{number}\n{lines}" * 20
-            await stranger.ask(f"{typed}bot wizard\n", "The levels are")
+            await stranger.ask_all(f"join stranger{number}\n{lines}" * 20)
             await asyncio.sleep(0.01)
         stranger.close()
 

@@ -6,15 +6,15 @@ import resource
 import socket
 import time
 
-from driver import fresh_server
+from driver import END_LINE, END_REPLY, fresh_server
 
 CROWD = 10_000
 
-# The other commands that find, open, change or close a table, alone and mixed with asking for the
-# list. Everyone ends up as they began.
-LINES = [
-    "look", "bot", "dismiss easy-1", "leave", "join p t{0}", "leave\njoin p t{0}\ntables",
-    "leave\ntables\njoin p t{0}", "bot\ntables\ndismiss easy-1",
+# The other commands that find, open, change or close a table, alone and then mixed with asking for
+# the list. Everyone ends up as they began.
+SINGLE_COMMANDS = ["look\n", "bot\n", "dismiss easy-1\n", "leave\n", "join p t{0}\n"]
+MIXES = [
+    "leave\njoin p t{0}\ntables\n", "leave\ntables\njoin p t{0}\n", "bot\ntables\ndismiss easy-1\n",
 ]
 
 
@@ -39,13 +39,13 @@ class Crowd:
         return replies
 
 
-async def time_look(ann, crowd, text, end):
+async def time_look(ann, crowd, text, end, max_seconds):
     crowd.send(text)
     began = time.monotonic()
     assert await ann.ask("look\n") == "Table home: ann.\n"
     wait = time.monotonic() - began
     print(f"look waited {wait:.2f} s behind {text!r}")
-    assert wait < (1 if text.count("\n") <= 2 else 2)  # Four lines each are given two seconds.
+    assert wait < max_seconds
     return crowd.until(end)
 
 
@@ -69,9 +69,12 @@ async def main():
         crowd.until(": p.\n")
         tables = {"home"} | {f"t{number}" for number in range(CROWD)}
 
-        assert set(await time_look(ann, crowd, "tables\n", " more.\n")) == {listing(tables)}
-        for line in LINES:
-            await time_look(ann, crowd, f"{line}\nbot wizard\n", "normal and hard.\n")
+        replies = await time_look(ann, crowd, "tables\n", " more.\n", max_seconds=1)
+        assert set(replies) == {listing(tables)}
+        for command in SINGLE_COMMANDS:
+            await time_look(ann, crowd, command + END_LINE, END_REPLY, max_seconds=1)
+        for mix in MIXES:
+            await time_look(ann, crowd, mix + END_LINE, END_REPLY, max_seconds=2)
         await expect_list(onlooker, tables, "home", "t1013", 9981)
 
         await ann.ask("bot\nstart\n", "Your turn.")

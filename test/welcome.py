@@ -34,7 +34,7 @@ async def type_at_random(server, rng, lines, batch):
     client = await server.connect()
     for _ in range(lines // batch):
         typed = "".join(f"{command}\n" for command in rng.choices(COMMANDS, k=batch))
-        await client.ask(typed + "bot wizard\n", "The levels are")
+        await client.ask_all(typed)
     return client
 
 
