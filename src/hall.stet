@@ -7,7 +7,7 @@ import ./computer
 import ./directory { Directory }
 import ./ear
 import ./game
-import ./outbox { Batch, News, Outbox }
+import ./outbox { Batch, Event, Outbox }
 import ./room { ClientId, Message, Refusal, Room }
 import ./shuffler { Shuffler }
 import ./wording
@@ -17,9 +17,6 @@ const outbox_changed = tasks.Notify.new()
 pub const alarm_set = tasks.Notify.new()
 
 data Client { outbox: Outbox, room: Text? = none }
-
-// What changed a room, and who made the change.
-type Change = move(by: ClientId) | seating(by: ClientId)
 
 pub shared port Shared = SharedState<Hall>
 
@@ -79,9 +76,10 @@ pub fn Hall.answer(edit self, client: ClientId, text: Str) {
   @clients.at_to_edit(client).outbox.answer(text)
 }
 
-fn Hall.tell(edit self, edit tx: Tx, client: ClientId, text: Str, news: News) {
-  @clients.at_to_edit(client).outbox.add_news(text, news, Clock.monotonic())
-  if not news.is_own { tx.wake_all(outbox_signal(client)) }
+fn Hall.tell(edit self, edit tx: Tx, client: ClientId, text: Str, event: Event, by: ClientId) {
+  is_own = client == by
+  @clients.at_to_edit(client).outbox.add_news(text, event, is_own, Clock.monotonic())
+  if not is_own { tx.wake_all(outbox_signal(client)) }
 }
 
 pub fn Hall.run(edit self, edit tx: Tx, client: ClientId, command: Command) {
@@ -109,26 +107,21 @@ pub fn Hall.run(edit self, edit tx: Tx, client: ClientId, command: Command) {
       id = @new_id()
 
       // allow(slow-guard): add_computer checks that the id is new to a table of six at most.
-      @act(edit tx, client, :seating(client), (edit room) => room.add_computer(id, level))
+      @act(edit tx, client, :seat_change, (edit room) => room.add_computer(id, level))
     }
     :dismiss(name) => {
       room_name = @room_of(client)
       @unseat(edit tx, @rooms.at(room_name).choose_to_dismiss(name), room_name, by: client)
     }
-    :start => @act(
-      edit tx,
-      client,
-      :seating(client),
-      (edit room) => room.start(game.shuffled_deck(), Shuffler(), now),
-    )
-    :play(chord) =>
-      @act(edit tx, client, :move(client), (edit room) => room.play(client, chord, now))
-    :pass => @act(edit tx, client, :move(client), (edit room) => room.pass(client, now))
+    :start =>
+      @act(edit tx, client, :deal, (edit room) => room.start(game.shuffled_deck(), Shuffler(), now))
+    :play(chord) => @act(edit tx, client, :move, (edit room) => room.play(client, chord, now))
+    :pass => @act(edit tx, client, :move, (edit room) => room.pass(client, now))
     :look => @answer(client, @rooms.at(@room_of(client)).look(client))
     :timeout => {
       room_name = @room_of(client)
       (slow, messages) = @rooms.at(room_name).call_time(client, now)
-      @deliver(edit tx, messages, :seating(client), is_game_on: true)
+      @follow_up(edit tx, room_name, messages, :seat_change, by: client)
       @unseat(edit tx, slow, room_name, by: client)
     }
     :leave => @unseat(edit tx, client, @room_of(client), by: client)
@@ -179,7 +172,7 @@ pub fn Hall.move_computer(edit self, edit tx: Tx, room_name: Text) {
     panic("a computer player's move was refused")
   }
 
-  @follow_up(edit tx, room_name, messages, :move(turn.id))
+  @follow_up(edit tx, room_name, messages, :move, by: turn.id)
 }
 
 fn Hall.room_of(self, client: ClientId) -> Text {
@@ -195,12 +188,12 @@ fn Hall.act<E>(
   edit self,
   edit tx: Tx,
   client: ClientId,
-  change: Change,
+  event: Event,
   make_change: fn(edit Room) -> List<Message> fails E,
 ) {
   name = @room_of(client)
   messages = make_change(edit @rooms.at_to_edit(name))
-  @follow_up(edit tx, name, messages, change)
+  @follow_up(edit tx, name, messages, event, by: client)
 }
 
 fn Hall.seat(edit self, edit tx: Tx, client: ClientId, name: Str, room_name: Str) {
@@ -209,18 +202,25 @@ fn Hall.seat(edit self, edit tx: Tx, client: ClientId, name: Str, room_name: Str
 
   // allow(slow-guard): join checks that the client is new to a table of six at most.
   messages = @rooms.get_or_insert(room_name, Room(room_name)).join(client, name)
-  @follow_up(edit tx, room_name, messages, :seating(client))
+  @follow_up(edit tx, room_name, messages, :seat_change, by: client)
 }
 
 fn Hall.unseat(edit self, edit tx: Tx, client: ClientId, room_name: Text, by: ClientId) {
   if edit @clients.get_to_edit(client) is some(person) { person.room = none }
   messages = @rooms.at_to_edit(room_name).leave(client, Clock.monotonic())
-  @follow_up(edit tx, room_name, messages, :seating(by))
+  @follow_up(edit tx, room_name, messages, :seat_change, by)
 }
 
-// Every change to a room ends here, so that none can leave a computer player's turn without an
-// alarm, or the list of waiting rooms out of date.
-fn Hall.follow_up(edit self, edit tx: Tx, room_name: Str, messages: [Message], change: Change) {
+// Every event in a room ends here, so that none can leave a computer player's turn without an
+// alarm, or the list of waiting rooms out of date. `by` is whoever brought it about.
+fn Hall.follow_up(
+  edit self,
+  edit tx: Tx,
+  room_name: Str,
+  messages: [Message],
+  event: Event,
+  by: ClientId,
+) {
   if not @rooms.at(room_name).has_people() {
     @rooms.remove(room_name)
   } else if @rooms.at(room_name).computer_turn() is some(turn) {
@@ -230,26 +230,21 @@ fn Hall.follow_up(edit self, edit tx: Tx, room_name: Str, messages: [Message], c
 
   is_game_on = @rooms.get(room_name)?.is_playing() else false
   @waiting.set(room_name, is_listed: @rooms.has(room_name) and not is_game_on)
-  @deliver(edit tx, messages, change, is_game_on)
+  has_move_ended_game = event == :move and not is_game_on
+  @deliver(edit tx, messages, if has_move_ended_game { :last_move } else { event }, by)
 }
 
-fn Hall.deliver(edit self, edit tx: Tx, messages: [Message], change: Change, is_game_on: Bool) {
-  claim before Hall.tell(_, _, to, text, _) {
+fn Hall.deliver(edit self, edit tx: Tx, messages: [Message], event: Event, by: ClientId) {
+  claim before Hall.tell(_, _, to, text, _, _) {
     messages.any(message => message.to == to and message.text == text)
   }
 
   claim Hall.answer never called
 
-  (is_move, actor) = match change {
-    :move(by) => (true, by)
-    :seating(by) => (false, by)
-  }
-
   for message in messages {
     // What's meant for a computer player, such as its hand, goes nowhere.
     if not @clients.has(message.to) { continue }
-    news = News { is_move, is_own: message.to == actor, is_game_on }
-    @tell(edit tx, message.to, message.text, news)
+    @tell(edit tx, message.to, message.text, event, by)
   }
 }
 

@@ -52,7 +52,7 @@ pub fn handle_connection(edit connection: listener.Connection) {
 fn obey_lines(edit connection: listener.Connection, client: ClientId) {
   while not shared_state.read(Shared, state => state.outbox(client).is_closed) {
     // The answers to a burst of lines go out together, which saves a write for each.
-    if not connection.buffered().has('\n') or has_asked_too_much(client) { send_answers(client) }
+    if not connection.buffered().has('\n') or is_typing_ahead(client) { send_answers(client) }
 
     // A shutdown doesn't wait for a connection that is between requests.
     connection.mark_idle()
@@ -63,8 +63,8 @@ fn obey_lines(edit connection: listener.Connection, client: ClientId) {
   }
 }
 
-fn has_asked_too_much(client: ClientId) -> Bool {
-  shared_state.read(Shared, state => state.outbox(client).has_asked_too_much())
+fn is_typing_ahead(client: ClientId) -> Bool {
+  shared_state.read(Shared, state => state.outbox(client).is_typing_ahead())
 }
 
 // A client that types faster than it reads waits here, so that it loses no answers. In a game it
@@ -73,11 +73,11 @@ fn send_answers(client: ClientId) {
   signal = hall.outbox_signal(client)
   signal.wake_all()
   may_go_on = signal.wait_until(patience, () => {
-    not has_asked_too_much(client) or shared_state.read(Shared, state => state.is_playing(client))
+    not is_typing_ahead(client) or shared_state.read(Shared, state => state.is_playing(client))
   })
 
   if not may_go_on { fail listener.EndReason.aborted }
-  _ = signal.wait_until(max_pause_in_game, () => not has_asked_too_much(client))
+  _ = signal.wait_until(max_pause_in_game, () => not is_typing_ahead(client))
 }
 
 // A client that has finished typing gives up its seat at once, however much it has yet to read.

@@ -242,7 +242,7 @@ test "however far behind a client is, others can't end its connection, and unsea
       is_timed_out = step is :command(_, :timeout) and has_turn(before, client)
       expect not hall.outbox(client).is_closed
       expect room_name_of(hall, client) == room_name_of(before, client) or is_timed_out
-      longest_backlog = max(longest_backlog, hall.outbox(client).text.size)
+      longest_backlog = max(longest_backlog, hall.outbox(client).ready.size)
     }
   }
 
