@@ -125,7 +125,7 @@ pub fn Hall.run(edit self, edit tx: Tx, client: ClientId, command: Command) {
       @unseat(edit tx, slow, room_name, by: client)
     }
     :leave => @unseat(edit tx, client, @room_of(client), by: client)
-    :quit => @close_outbox(edit tx, client, "Goodbye.\n")
+    :quit => @close_outbox(edit tx, client, wording.goodbye)
   }
 }
 
@@ -249,10 +249,6 @@ fn Hall.deliver(edit self, edit tx: Tx, messages: [Message], event: Event, by: C
 }
 
 fn Hall.listing(self) -> Text {
-  if @waiting.size == 0 {
-    return "No table is waiting for players. Start one with: join NAME\n"
-  }
-
-  lines = @waiting.first_names(max_listed).map(name => @rooms.at(name).summary()).join("")
-  if @waiting.size > max_listed { "{lines}And {@waiting.size - max_listed} more.\n" } else { lines }
+  summaries = @waiting.first_names(max_listed).map(name => @rooms.at(name).summary())
+  wording.table_list(summaries, unlisted: @waiting.size - summaries.size)
 }

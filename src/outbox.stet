@@ -4,12 +4,12 @@
 // reading. So the news that others can make at will is held back here, where it can still be
 // skipped, and let out more slowly than a slow client reads. `handling` says which news that is.
 import ./allowance { Allowance }
+import ./wording
 
 pub const max_size = 32 << 10      // A client that falls further behind skips ahead.
 const max_prompted_size = 8 << 10  // This leaves room for news, so that answers aren't skipped.
 const max_held_size = 400          // This keeps the wait for the latest news to about a second.
 const max_free_size = 2000         // That's enough for five players to leave, and five to join.
-const skipped = "You fell behind, and missed some news. Type look to see the table.\n"
 
 // What a piece of news tells of.
 pub type Event =
@@ -97,7 +97,7 @@ pub fn Outbox.add_news(edit self, text: Str, event: Event, is_own: Bool, now: Mo
       @send(text, now)
     }
     :skip_held_and_send => {
-      if @held != "" { @held = skipped }
+      if @held != "" { @held = wording.skipped }
       @send(text, now)
     }
     :hold => {
@@ -118,7 +118,7 @@ fn Outbox.send(edit self, text: Str, now: MonotonicTime) {
 // Others decide how much news there is, so a backlog costs a client old news, and never its seat.
 // The latest message is always kept, and in a game that's the one that says whose turn it is.
 fn add_or_skip(edit backlog: Text, text: Str, limit: Int) {
-  if backlog != "" and backlog.size + text.size > limit { backlog = skipped }
+  if backlog != "" and backlog.size + text.size > limit { backlog = wording.skipped }
   backlog.add(text)
 }
 

@@ -28,7 +28,7 @@ test "held news skips to the latest, and says so" {
   now = Clock.monotonic()
   var outbox = flooded(now)
   for text in ["a".repeat(400), "b", "c"] { outbox.add_others_news(text, :seat_change, now) }
-  expect outbox.take_batch(now + 1s).text == "{skipped}bc"
+  expect outbox.take_batch(now + 1s).text == "{wording.skipped}bc"
 
   // One long message isn't a backlog.
   outbox.add_others_news("d".repeat(700), :seat_change, now + 1s)
@@ -49,7 +49,7 @@ test "a move or a client's own seat change or deal brings held news with it, but
   (event, is_own, sent) = each<(Event, Bool, Text)>(
     (each(:move, :last_move), false, "ab"),
     (each(:seat_change, :deal), true, "ab"),
-    (each(:move, :last_move), true, "{skipped}b"),
+    (each(:move, :last_move), true, "{wording.skipped}b"),
   )
   now = Clock.monotonic()
   var outbox = flooded(now)

@@ -128,7 +128,7 @@ pub fn Room.is_playing(self) -> Bool { @running is not none }
 pub fn Room.has_people(self) -> Bool { @members.any(member => member.computer is none) }
 
 pub fn Room.summary(self) -> Text {
-  "Table {@name}: {@members.map(member => member.name).join(", ")}.\n"
+  wording.table_summary(@name, @members.map(member => member.name))
 }
 
 pub fn Room.join(edit self, client: ClientId, name: Str) -> List<Message> {
@@ -187,8 +187,7 @@ fn Room.seat(edit self, newcomer: Member) -> List<Message> {
   if @members.size >= max_players { fail Refusal.full }
   if @members.any(member => member.name == newcomer.name) { fail Refusal.name_taken }
   @members.push(newcomer)
-  hint = if @members.size >= min_players { "Type start when everyone is here.\n" } else { "" }
-  announce(@members, "{newcomer.name} sits down. {@summary()}{hint}")
+  announce(@members, wording.sits_down(newcomer.name, @summary(), @members.size))
 }
 
 // Returns the computer player who is to lose their seat.
@@ -220,7 +219,7 @@ pub fn Room.leave(edit self, client: ClientId, now: MonotonicTime) -> List<Messa
   claim @turn_began == if (old self).is_turn_of(client) { now } else { old @turn_began }
 
   at = @seat_of(client)
-  var messages = announce(@members, "{@members[at].name} leaves the table.\n")
+  var messages = announce(@members, wording.leaves(@members[at].name))
   interrupted = @running.take()
   @members.remove(at)
   var running = interrupted else return messages
@@ -248,10 +247,9 @@ pub fn Room.start(
   @running = dealt
   @has_leader_left = false
   @turn_began = now
-  opening = "Everyone is dealt {game.hand_size} cards.\n"
   List.filled_by(@members.size, at => Message {
     to: @members[at].client,
-    text: opening + wording.view(dealt, at),
+    text: wording.dealt + wording.view(dealt, at),
   })
 }
 
@@ -287,7 +285,7 @@ pub fn Room.play(edit self, client: ClientId, chord: Chord, now: MonotonicTime) 
 fn play_move(before: Game, name: Str, chord: Chord) -> Move {
   var after = copy before
   outcome = after.play(name, chord)
-  news = "{name} plays {chord}.\n"
+  news = wording.plays(name, chord)
     + wording.comparison(before.top, chord, outcome.hearing)
     + wording.consequence(name, outcome.hearing, outcome.drawn.size, outcome.completes_lap)
   hindsight = if outcome.hearing.verdict() == :rose { none } else { look_back(before) }
@@ -314,8 +312,7 @@ pub fn Room.pass(edit self, client: ClientId, now: MonotonicTime) -> List<Messag
 fn pass_move(before: Game, name: Str) -> Move {
   var after = copy before
   drawn = after.pass(name)
-  news = "{name} passes, and draws a card.\n"
-  Move { game: after, news, hindsight: look_back(before), drawn }
+  Move { game: after, news: wording.passes(name), hindsight: look_back(before), drawn }
 }
 
 // Says what the mover could have played, from the game as it was before they drew.
@@ -357,10 +354,7 @@ pub fn Room.call_time(self, caller: ClientId, now: MonotonicTime) -> (ClientId, 
   left = thinking_time - (now - @turn_began)
   if left > 0s { fail Refusal.too_soon(left.micros().ceil_div(1_000_000)) }
   slow = @members[running.turn]
-  (
-    slow.client,
-    announce(@members, "{@members[@seat_of(caller)].name} calls time on {slow.name}.\n"),
-  )
+  (slow.client, announce(@members, wording.calls_time(@members[@seat_of(caller)].name, slow.name)))
 }
 
 pub fn Room.look(self, client: ClientId) -> Text {
@@ -394,7 +388,7 @@ fn move_messages(members: [Member], mover: ClientId, move: Move) -> List<Message
   var messages = announce(members, move.news)
   if move.hindsight is some(text) { messages.push(Message { to: mover, text }) }
   if not move.drawn.is_empty() {
-    messages.push(Message { to: mover, text: "You drew {chords.spell(move.drawn)}.\n" })
+    messages.push(Message { to: mover, text: wording.you_drew(move.drawn) })
   }
 
   messages + turn_messages(members, move.game)

@@ -8,6 +8,7 @@ import ./commands
 import ./hall { Hall, Shared }
 import ./outbox
 import ./room { ClientId }
+import ./wording
 
 const max_line_size = 256
 const max_quiet_time = 1h  // A player may wait a long time for others, with nothing to type.
@@ -136,10 +137,10 @@ fn obey(client: ClientId, line: Str) {
 // The listener calls this whenever a connection ends, unless handle_connection returned normally.
 pub fn send_goodbye(socket: net.Conn, reason: listener.EndReason) {
   match reason {
-    :full => _ = Net.write(socket, "The server is full. Try again later.\n")
-    :draining => _ = Net.write(socket, "The server is shutting down.\n")
-    :idle => _ = Net.write(socket, "You've been quiet for too long. Goodbye.\n")
-    :too_long => _ = Net.write(socket, "That line is too long. Goodbye.\n")
+    :full => _ = Net.write(socket, wording.server_full)
+    :draining => _ = Net.write(socket, wording.shutting_down)
+    :idle => _ = Net.write(socket, wording.quiet_too_long)
+    :too_long => _ = Net.write(socket, wording.line_too_long)
     :stopped(_) | :closed | :aborted => {}
   }
 }

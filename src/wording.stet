@@ -1,9 +1,10 @@
-// What players read.
+// Every sentence that players read, apart from refusals. Each of those is worded beside its type,
+// in commands, room or game.
 part lemmas/views
 
 import ./chords { Chord, Note, circle }
 import ./ear { Hearing, Voice }
-import ./game { Game, lap }
+import ./game { Game, hand_size, lap, min_players }
 
 pub const welcome: Text = """
   FOREVER UPWARD
@@ -38,6 +39,43 @@ pub const help: Text = """
     leave, quit             leave the table, or the server
 
   """
+
+pub const skipped = "You fell behind, and missed some news. Type look to see the table.\n"
+
+// A connection's last line.
+pub const goodbye = "Goodbye.\n"
+pub const server_full = "The server is full. Try again later.\n"
+pub const shutting_down = "The server is shutting down.\n"
+pub const quiet_too_long = "You've been quiet for too long. Goodbye.\n"
+pub const line_too_long = "That line is too long. Goodbye.\n"
+
+pub fn table_summary(name: Str, players: [Text]) -> Text { "Table {name}: {players.join(", ")}.\n" }
+
+pub fn table_list(summaries: [Text], unlisted: Int) -> Text {
+  if summaries.is_empty() {
+    return "No table is waiting for players. Start one with: join NAME\n"
+  }
+
+  lines = summaries.join("")
+  if unlisted > 0 { "{lines}And {unlisted} more.\n" } else { lines }
+}
+
+pub fn sits_down(player: Str, summary: Str, seated: Size) -> Text {
+  hint = if seated >= min_players { "Type start when everyone is here.\n" } else { "" }
+  "{player} sits down. {summary}{hint}"
+}
+
+pub fn leaves(player: Str) -> Text { "{player} leaves the table.\n" }
+
+pub fn calls_time(caller: Str, slow: Str) -> Text { "{caller} calls time on {slow}.\n" }
+
+pub const dealt: Text = "Everyone is dealt {hand_size} cards.\n"
+
+pub fn plays(player: Str, chord: Chord) -> Text { "{player} plays {chord}.\n" }
+
+pub fn passes(player: Str) -> Text { "{player} passes, and draws a card.\n" }
+
+pub fn you_drew(cards: [Note]) -> Text { "You drew {chords.spell(cards)}.\n" }
 
 fn signed(steps: Int) -> Text {
   if steps > 0 { "+{steps}" } else { "{steps}" }
