@@ -30,9 +30,9 @@ pub data ComputerTurn {
 
 // A play or a pass.
 data Move {
-  game: Game,        // as the move leaves it
-  news: Text,        // what the table hears
-  hindsight: Text?,  // what would have risen, unless this move did
+  game: Game,     // as the move leaves it
+  news: Text,     // what the table hears
+  advice: Text?,  // the line on what would have risen, unless this move did
   drawn: List<Note>,
 }
 
@@ -267,7 +267,7 @@ pub fn Room.play(edit self, client: ClientId, chord: Chord, now: MonotonicTime) 
       and old @running is some(was)
       and not ear.rises(was.top, chord)
       and easiest_rise(was.top, was.seats[was.turn].hand) returns rise {
-    result.has(Message { to: client, text: wording.hindsight(was.mover(), rise) })
+    result.has(Message { to: client, text: wording.could_have_played(was.mover(), rise) })
   }
 
   // The room adds nothing to the move, which lemmas/secrecy relies on.
@@ -288,8 +288,8 @@ fn play_move(before: Game, name: Str, chord: Chord) -> Move {
   news = wording.plays(name, chord)
     + wording.comparison(before.top, chord, outcome.hearing)
     + wording.consequence(name, outcome.hearing, outcome.drawn.size, outcome.completes_lap)
-  hindsight = if outcome.hearing.verdict() == :rose { none } else { look_back(before) }
-  Move { game: after, news, hindsight, drawn: outcome.drawn }
+  advice = if outcome.hearing.verdict() == :rose { none } else { advise_mover(before) }
+  Move { game: after, news, advice, drawn: outcome.drawn }
 }
 
 pub fn Room.pass(edit self, client: ClientId, now: MonotonicTime) -> List<Message> {
@@ -301,7 +301,7 @@ pub fn Room.pass(edit self, client: ClientId, now: MonotonicTime) -> List<Messag
   claim if succeeds
       and old @running is some(was)
       and easiest_rise(was.top, was.seats[was.turn].hand) returns rise {
-    result.has(Message { to: client, text: wording.hindsight(was.mover(), rise) })
+    result.has(Message { to: client, text: wording.could_have_played(was.mover(), rise) })
   }
 
   name = @members[@seat_of(client)].name
@@ -312,12 +312,15 @@ pub fn Room.pass(edit self, client: ClientId, now: MonotonicTime) -> List<Messag
 fn pass_move(before: Game, name: Str) -> Move {
   var after = copy before
   drawn = after.pass(name)
-  Move { game: after, news: wording.passes(name), hindsight: look_back(before), drawn }
+  Move { game: after, news: wording.passes(name), advice: advise_mover(before), drawn }
 }
 
 // Says what the mover could have played, from the game as it was before they drew.
-fn look_back(before: Game) -> Text {
-  wording.hindsight(before.mover(), easiest_rise(before.top, before.seats[before.turn].hand))
+fn advise_mover(before: Game) -> Text {
+  wording.could_have_played(
+    before.mover(),
+    easiest_rise(before.top, before.seats[before.turn].hand),
+  )
 }
 
 // Returns none unless it's a computer player's turn.
@@ -386,7 +389,7 @@ fn Room.finish_move(
 // drawn.
 fn move_messages(members: [Member], mover: ClientId, move: Move) -> List<Message> {
   var messages = announce(members, move.news)
-  if move.hindsight is some(text) { messages.push(Message { to: mover, text }) }
+  if move.advice is some(text) { messages.push(Message { to: mover, text }) }
   if not move.drawn.is_empty() {
     messages.push(Message { to: mover, text: wording.you_drew(move.drawn) })
   }

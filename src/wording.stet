@@ -112,7 +112,7 @@ pub fn consequence(player: Str, hearing: Hearing, drawn: Size, completes_lap: Bo
 }
 
 // It tells of the player's hand, so it's for them alone.
-pub fn hindsight(player: Str, rise: Chord?) -> Text {
+pub fn could_have_played(player: Str, rise: Chord?) -> Text {
   chord = rise else return "{player} held no chord that rises.\n"
   "{player} could have played {chord}.\n"
 }

@@ -256,9 +256,9 @@ fn move_hides(
 ) -> (List<Message>, List<Message>) {
   proved require games_look_alike(a.game, b.game, members, viewer) and members.size <= 6
   proved require a.news == b.news
-    and (a.hindsight is none) == (b.hindsight is none)
+    and (a.advice is none) == (b.advice is none)
     and a.drawn.size == b.drawn.size
-    and (mover != viewer or (a.hindsight == b.hindsight and a.drawn == b.drawn))
+    and (mover != viewer or (a.advice == b.advice and a.drawn == b.drawn))
   claim result.0 == move_messages(members, mover, a)
     and result.1 == move_messages(members, mover, b)
   claim read_alike(result.0, result.1, viewer) and a.game.is_over() == b.game.is_over()
