@@ -8,7 +8,7 @@ import ./directory { Directory }
 import ./ear
 import ./game
 import ./outbox { Batch, Event, Outbox }
-import ./room { ClientId, Message, Refusal, Room }
+import ./room { Message, PlayerId, Refusal, Room }
 import ./shuffler { Shuffler }
 import ./wording
 
@@ -16,17 +16,20 @@ const max_listed = 20
 const outbox_changed = tasks.Notify.new()
 pub const alarm_set = tasks.Notify.new()
 
+// A client is a connection. Its id is also its id as a player, at any table where it sits.
+pub type ClientId = PlayerId
+
 data Client { outbox: Outbox, room: Text? = none }
 
 pub shared port Shared = SharedState<Hall>
 
-// A room exists for as long as a person sits in it. Computer players aren't among the clients.
+// A room exists for as long as a person sits in it.
 pub type Hall {
   clients: Table<ClientId, Client> = Table(),
   rooms: Table<Text, Room> = Table(),
   waiting: Directory = Directory(),                                // the rooms that have no game on
   alarms: PriorityQueue<(MonotonicTime, Text)> = PriorityQueue(),  // when to wake which room
-  last_id: ClientId = 0,
+  last_id: PlayerId = 0,
 }
 
 fn Hall.visit_tables(edit self, edit visitor: Visitor) {
@@ -45,7 +48,7 @@ pub fn Hall.connect(edit self) -> ClientId {
   client
 }
 
-fn Hall.new_id(edit self) -> ClientId {
+fn Hall.new_id(edit self) -> PlayerId {
   @last_id += 1
   @last_id
 }
@@ -76,7 +79,7 @@ pub fn Hall.answer(edit self, client: ClientId, text: Str) {
   @clients.at_to_edit(client).outbox.answer(text)
 }
 
-fn Hall.tell(edit self, edit tx: Tx, client: ClientId, text: Str, event: Event, by: ClientId) {
+fn Hall.tell(edit self, edit tx: Tx, client: ClientId, text: Str, event: Event, by: PlayerId) {
   is_own = client == by
   @clients.at_to_edit(client).outbox.add_news(text, event, is_own, Clock.monotonic())
   if not is_own { tx.wake_all(outbox_signal(client)) }
@@ -175,6 +178,10 @@ pub fn Hall.move_computer(edit self, edit tx: Tx, room_name: Text) {
   @follow_up(edit tx, room_name, messages, :move, by: turn.id)
 }
 
+// Every person at a table is a client. A computer player isn't, since it has no connection, and so
+// only its room keeps a record of it.
+fn Hall.is_client(self, player: PlayerId) -> Bool { @clients.has(player) }
+
 fn Hall.room_of(self, client: ClientId) -> Text {
   @clients.at(client).room else fail Refusal.not_seated
 }
@@ -205,9 +212,9 @@ fn Hall.seat(edit self, edit tx: Tx, client: ClientId, name: Str, room_name: Str
   @follow_up(edit tx, room_name, messages, :seat_change, by: client)
 }
 
-fn Hall.unseat(edit self, edit tx: Tx, client: ClientId, room_name: Text, by: ClientId) {
-  if edit @clients.get_to_edit(client) is some(person) { person.room = none }
-  messages = @rooms.at_to_edit(room_name).leave(client, Clock.monotonic())
+fn Hall.unseat(edit self, edit tx: Tx, player: PlayerId, room_name: Text, by: ClientId) {
+  if @is_client(player) { @clients.at_to_edit(player).room = none }
+  messages = @rooms.at_to_edit(room_name).leave(player, Clock.monotonic())
   @follow_up(edit tx, room_name, messages, :seat_change, by)
 }
 
@@ -219,7 +226,7 @@ fn Hall.follow_up(
   room_name: Str,
   messages: [Message],
   event: Event,
-  by: ClientId,
+  by: PlayerId,
 ) {
   if not @rooms.at(room_name).has_people() {
     @rooms.remove(room_name)
@@ -234,7 +241,7 @@ fn Hall.follow_up(
   @deliver(edit tx, messages, if has_move_ended_game { :last_move } else { event }, by)
 }
 
-fn Hall.deliver(edit self, edit tx: Tx, messages: [Message], event: Event, by: ClientId) {
+fn Hall.deliver(edit self, edit tx: Tx, messages: [Message], event: Event, by: PlayerId) {
   claim before Hall.tell(_, _, to, text, _, _) {
     messages.any(message => message.to == to and message.text == text)
   }
@@ -243,7 +250,7 @@ fn Hall.deliver(edit self, edit tx: Tx, messages: [Message], event: Event, by: C
 
   for message in messages {
     // What's meant for a computer player, such as its hand, goes nowhere.
-    if not @clients.has(message.to) { continue }
+    if not @is_client(message.to) { continue }
     @tell(edit tx, message.to, message.text, event, by)
   }
 }

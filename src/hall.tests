@@ -29,13 +29,13 @@ fn hand_in(view: Str) -> List<Note> {
 
 fn Hall.expect_seats_in_order(self) {
   for client in @clients.keys() {
-    sits_at = @rooms.keys_where((_, room) => room.members.any(member => member.client == client))
+    sits_at = @rooms.keys_where((_, room) => room.members.any(member => member.id == client))
     expect sits_at == if @clients.at(client).room is some(name) { [name] } else { [] }
   }
 
   @rooms.each((_, room) => {
-    expect room.members.any(member => @clients.has(member.client))
-    expect room.members.all(member => @clients.has(member.client) == (member.computer is none))
+    expect room.members.any(member => @clients.has(member.id))
+    expect room.members.all(member => @clients.has(member.id) == (member.computer is none))
     if game_in(room) is some(running) {
       cards = running.stock + running.top.notes + running.seats.flat_map(seat => seat.hand)
       expect cards.sorted().map(note => Int(note)) == List.filled_by(120, i => i / 10)
@@ -80,7 +80,7 @@ test "each client has its own seat and hand, and hears from its own table alone"
 
       if text.contains("\n  hand ") {
         room = hall.rooms.at(hall.room_of(client))
-        name = room.members.first_where(member => member.client == client)?.name
+        name = room.members.first_where(member => member.id == client)?.name
         seats = game_in(room)?.seats else panic("a game is running")
         expect seats.filter(seat => seat.name == name).map(seat => seat.hand.sorted())
           == [hand_in(text)]

@@ -12,16 +12,16 @@ import ./wording
 const thinking_time = 3m
 const computer_pause = 1.2s  // It has to be one to two seconds, and a busy server only adds to it.
 
-// A computer player has an id too, which no connection shares.
-pub type ClientId = Int
+// A player is a person or a computer player. No two have the same id.
+pub type PlayerId = Int
 
 pub data Computer { level: Level, number: Int }
-pub data Member { client: ClientId, name: Text, computer: Computer? = none }
-pub data Message { to: ClientId, text: Text }
+pub data Member { id: PlayerId, name: Text, computer: Computer? = none }
+pub data Message { to: PlayerId, text: Text }
 
 // All that a computer player is shown on its turn, and the time at which it's to move.
 pub data ComputerTurn {
-  id: ClientId,
+  id: PlayerId,
   level: Level,
   top: Chord,
   hand: List<Note>,
@@ -50,7 +50,7 @@ pub type Room {
 spec fn are_distinct(members: [Member]) -> Bool {
   every i in 0..members.size {
     every j in 0..i {
-      members[i].client != members[j].client and members[i].name != members[j].name
+      members[i].id != members[j].id and members[i].name != members[j].name
     }
   }
 }
@@ -61,16 +61,16 @@ spec fn are_seated(members: [Member], running: Game) -> Bool {
     and every at in 0..members.size { running.seats[at].name == members[at].name }
 }
 
-spec fn Room.is_turn_of(self, client: ClientId) -> Bool {
-  @running is some(running) and @members[running.turn].client == client
+spec fn Room.is_turn_of(self, player: PlayerId) -> Bool {
+  @running is some(running) and @members[running.turn].id == player
 }
 
-// If the game has gone on from `was`, everyone but this client holds the cards that they did.
-spec fn Room.keeps_other_hands(self, was: Room, client: ClientId) -> Bool {
+// If the game has gone on from `was`, everyone but this player holds the cards that they did.
+spec fn Room.keeps_other_hands(self, was: Room, player: PlayerId) -> Bool {
   if @running is some(after) {
     was.running is some(before) and every at, member in @members {
       every then, same in was.members {
-        if same.client == member.client and member.client != client {
+        if same.id == member.id and member.id != player {
           after.seats[at].hand == before.seats[then].hand
         }
       }
@@ -131,29 +131,29 @@ pub fn Room.summary(self) -> Text {
   wording.table_summary(@name, @members.map(member => member.name))
 }
 
-pub fn Room.join(edit self, client: ClientId, name: Str) -> List<Message> {
-  require @members.all(member => member.client != client)
+pub fn Room.join(edit self, player: PlayerId, name: Str) -> List<Message> {
+  require @members.all(member => member.id != player)
   claim succeeds
     == (old @running is none
       and (old @members).size < 6
       and every member in old @members { member.name != name })
   claim if succeeds {
-    @members == old @members + [Member { client, name }]
+    @members == old @members + [Member { id: player, name }]
   } else {
     self == old self
   }
 
   if @is_playing() { fail Refusal.too_late_to_join }
-  @seat(Member { client, name })
+  @seat(Member { id: player, name })
 }
 
-pub fn Room.add_computer(edit self, id: ClientId, level: Level) -> List<Message> {
-  require @members.all(member => member.client != id)
+pub fn Room.add_computer(edit self, id: PlayerId, level: Level) -> List<Message> {
+  require @members.all(member => member.id != id)
   claim if succeeds {
     old @running is none
       and @members.last() is some(added)
       and @members == old @members + [added]
-      and added.client == id
+      and added.id == id
       and added.computer?.level == level
   } else {
     self == old self
@@ -161,7 +161,7 @@ pub fn Room.add_computer(edit self, id: ClientId, level: Level) -> List<Message>
 
   if @is_playing() { fail Refusal.in_play }
   number = free_number(@members)
-  @seat(Member { client: id, name: "{level.name}-{number}", computer: Computer { level, number } })
+  @seat(Member { id, name: "{level.name}-{number}", computer: Computer { level, number } })
 }
 
 spec fn has_number(members: [Member], number: Int) -> Bool {
@@ -181,7 +181,7 @@ fn free_number(members: [Member]) -> Int {
 }
 
 fn Room.seat(edit self, newcomer: Member) -> List<Message> {
-  proved require every member in @members { member.client != newcomer.client }
+  proved require every member in @members { member.id != newcomer.id }
   proved require @running is none
 
   if @members.size >= max_players { fail Refusal.full }
@@ -191,7 +191,7 @@ fn Room.seat(edit self, newcomer: Member) -> List<Message> {
 }
 
 // Returns the computer player who is to lose their seat.
-pub fn Room.choose_to_dismiss(self, name: Str) -> ClientId {
+pub fn Room.choose_to_dismiss(self, name: Str) -> PlayerId {
   claim succeeds
     == (@running is none
       and any member in @members { member.name == name and member.computer is not none })
@@ -199,26 +199,26 @@ pub fn Room.choose_to_dismiss(self, name: Str) -> ClientId {
   // No person can be dismissed.
   claim if succeeds {
     every member in @members {
-      (member.client == result) == (member.name == name and member.computer is not none)
+      (member.id == result) == (member.name == name and member.computer is not none)
     }
   }
 
   if @is_playing() { fail Refusal.in_play }
   named = @members.first_where(member => member.name == name and member.computer is not none)
-  named?.client else fail Refusal.no_such_computer
+  named?.id else fail Refusal.no_such_computer
 }
 
-pub fn Room.leave(edit self, client: ClientId, now: MonotonicTime) -> List<Message> {
-  // It's this client who loses a seat, and nobody else loses a seat or a card.
+pub fn Room.leave(edit self, player: PlayerId, now: MonotonicTime) -> List<Message> {
+  // It's this player who loses a seat, and nobody else loses a seat or a card.
   claim @members.size == (old @members).size - 1
-  claim every member in old @members { @members.has(member) == (member.client != client) }
-  claim @keeps_other_hands(old self, client)
+  claim every member in old @members { @members.has(member) == (member.id != player) }
+  claim @keeps_other_hands(old self, player)
   claim @is_playing() == ((old self).is_playing() and @members.size >= 2)
 
   // If the turn was theirs, the next player gets the full time. Otherwise the clock runs on.
-  claim @turn_began == if (old self).is_turn_of(client) { now } else { old @turn_began }
+  claim @turn_began == if (old self).is_turn_of(player) { now } else { old @turn_began }
 
-  at = @seat_of(client)
+  at = @seat_of(player)
   var messages = announce(@members, wording.leaves(@members[at].name))
   interrupted = @running.take()
   @members.remove(at)
@@ -248,18 +248,18 @@ pub fn Room.start(
   @has_leader_left = false
   @turn_began = now
   List.filled_by(@members.size, at => Message {
-    to: @members[at].client,
+    to: @members[at].id,
     text: wording.dealt + wording.view(dealt, at),
   })
 }
 
-pub fn Room.play(edit self, client: ClientId, chord: Chord, now: MonotonicTime) -> List<Message> {
-  // Only the connection whose turn it is can play, and only from its own hand.
+pub fn Room.play(edit self, player: PlayerId, chord: Chord, now: MonotonicTime) -> List<Message> {
+  // Only the player whose turn it is can play, and only from their own hand.
   claim succeeds
-    == ((old self).is_turn_of(client)
+    == ((old self).is_turn_of(player)
       and old @running is some(was)
       and every note in chord.notes { was.seats[was.turn].hand.has(note) })
-  claim if succeeds { @keeps_other_hands(old self, client) } else { self == old self }
+  claim if succeeds { @keeps_other_hands(old self, player) } else { self == old self }
   claim if succeeds { @turn_began == now }
 
   // After a fall or a hover, they're told what would have risen from the hand that they had.
@@ -267,19 +267,19 @@ pub fn Room.play(edit self, client: ClientId, chord: Chord, now: MonotonicTime) 
       and old @running is some(was)
       and not ear.rises(was.top, chord)
       and easiest_rise(was.top, was.seats[was.turn].hand) returns rise {
-    result.has(Message { to: client, text: wording.could_have_played(was.mover(), rise) })
+    result.has(Message { to: player, text: wording.could_have_played(was.mover(), rise) })
   }
 
   // The room adds nothing to the move, which lemmas/secrecy relies on.
   claim if succeeds
       and old @running is some(was)
       and play_move(was, was.mover(), chord) returns move {
-    result == move_messages(old @members, client, move) and @carries_on(old self, move.game)
+    result == move_messages(old @members, player, move) and @carries_on(old self, move.game)
   }
 
-  name = @members[@seat_of(client)].name
+  name = @members[@seat_of(player)].name
   running = @running else fail Refusal.not_started
-  @finish_move(client, play_move(running, name, chord), now)
+  @finish_move(player, play_move(running, name, chord), now)
 }
 
 fn play_move(before: Game, name: Str, chord: Chord) -> Move {
@@ -292,21 +292,21 @@ fn play_move(before: Game, name: Str, chord: Chord) -> Move {
   Move { game: after, news, advice, drawn: outcome.drawn }
 }
 
-pub fn Room.pass(edit self, client: ClientId, now: MonotonicTime) -> List<Message> {
-  claim succeeds == (old self).is_turn_of(client)
-  claim if succeeds { @keeps_other_hands(old self, client) } else { self == old self }
+pub fn Room.pass(edit self, player: PlayerId, now: MonotonicTime) -> List<Message> {
+  claim succeeds == (old self).is_turn_of(player)
+  claim if succeeds { @keeps_other_hands(old self, player) } else { self == old self }
   claim if succeeds { @turn_began == now }
 
   // They're told what would have risen from the hand that they had.
   claim if succeeds
       and old @running is some(was)
       and easiest_rise(was.top, was.seats[was.turn].hand) returns rise {
-    result.has(Message { to: client, text: wording.could_have_played(was.mover(), rise) })
+    result.has(Message { to: player, text: wording.could_have_played(was.mover(), rise) })
   }
 
-  name = @members[@seat_of(client)].name
+  name = @members[@seat_of(player)].name
   running = @running else fail Refusal.not_started
-  @finish_move(client, pass_move(running, name), now)
+  @finish_move(player, pass_move(running, name), now)
 }
 
 fn pass_move(before: Game, name: Str) -> Move {
@@ -326,7 +326,7 @@ fn advise_mover(before: Game) -> Text {
 // Returns none unless it's a computer player's turn.
 pub fn Room.computer_turn(self) -> ComputerTurn? {
   claim (result is not none)
-    == any member in @members { member.computer is not none and @is_turn_of(member.client) }
+    == any member in @members { member.computer is not none and @is_turn_of(member.id) }
   claim if result is some(turn) {
     @is_turn_of(turn.id)
       and @running is some(running)
@@ -339,7 +339,7 @@ pub fn Room.computer_turn(self) -> ComputerTurn? {
   running = try @running
   mover = @members[running.turn]
   ComputerTurn {
-    id: mover.client,
+    id: mover.id,
     level: try mover.computer?.level,
     top: running.top,
     hand: running.seats[running.turn].hand,
@@ -349,7 +349,7 @@ pub fn Room.computer_turn(self) -> ComputerTurn? {
 
 // Returns the player who has kept the table waiting, and the news that they're to lose their seat.
 // No clock runs out by itself, so a patient table can take as long as it likes.
-pub fn Room.call_time(self, caller: ClientId, now: MonotonicTime) -> (ClientId, List<Message>) {
+pub fn Room.call_time(self, caller: PlayerId, now: MonotonicTime) -> (PlayerId, List<Message>) {
   claim succeeds == (@is_playing() and now - @turn_began >= 3m)
   claim if succeeds { @is_turn_of(result.0) }
 
@@ -357,23 +357,21 @@ pub fn Room.call_time(self, caller: ClientId, now: MonotonicTime) -> (ClientId, 
   left = thinking_time - (now - @turn_began)
   if left > 0s { fail Refusal.too_soon(left.micros().ceil_div(1_000_000)) }
   slow = @members[running.turn]
-  (slow.client, announce(@members, wording.calls_time(@members[@seat_of(caller)].name, slow.name)))
+  (slow.id, announce(@members, wording.calls_time(@members[@seat_of(caller)].name, slow.name)))
 }
 
-pub fn Room.look(self, client: ClientId) -> Text {
+pub fn Room.look(self, player: PlayerId) -> Text {
   claim if @running is some(running) {
-    any at, member in @members {
-      member.client == client and result == wording.view(running, at)
-    }
+    any at, member in @members { member.id == player and result == wording.view(running, at) }
   }
 
   running = @running else return @summary()
-  wording.view(running, @seat_of(client))
+  wording.view(running, @seat_of(player))
 }
 
 fn Room.finish_move(
   edit self,
-  mover: ClientId,
+  mover: PlayerId,
   take move: Move,
   now: MonotonicTime,
 ) -> List<Message> {
@@ -387,7 +385,7 @@ fn Room.finish_move(
 
 // Everyone hears the news, but only the mover sees what would have risen, and which cards were
 // drawn.
-fn move_messages(members: [Member], mover: ClientId, move: Move) -> List<Message> {
+fn move_messages(members: [Member], mover: PlayerId, move: Move) -> List<Message> {
   var messages = announce(members, move.news)
   if move.advice is some(text) { messages.push(Message { to: mover, text }) }
   if not move.drawn.is_empty() {
@@ -402,7 +400,7 @@ fn turn_messages(members: [Member], running: Game) -> List<Message> {
   if running.is_over() { return announce(members, wording.ending(running)) }
   List.filled_by(members.size, at => {
     text = if at == running.turn { wording.view(running, at) } else { wording.status(running) }
-    Message { to: members[at].client, text }
+    Message { to: members[at].id, text }
   })
 }
 
@@ -420,10 +418,10 @@ fn Room.carry_on(edit self, take running: Game) {
   }
 }
 
-fn Room.seat_of(self, client: ClientId) -> Size {
-  @members.find_where(member => member.client == client) else panic("the client sits here")
+fn Room.seat_of(self, player: PlayerId) -> Size {
+  @members.find_where(member => member.id == player) else panic("the player sits here")
 }
 
 fn announce(members: [Member], text: Str) -> List<Message> {
-  members.map(member => Message { to: member.client, text })
+  members.map(member => Message { to: member.id, text })
 }

@@ -20,8 +20,8 @@ fn deal(edit room: Room, hands: (Str, Str), stock: Str) -> List<Message> {
   room.start(notes_of("{stock} {hands.1} {hands.0}"), Shuffler(), now())
 }
 
-fn heard_by(client: ClientId, messages: [Message]) -> Text {
-  messages.filter(message => message.to == client).map(message => message.text).join("")
+fn heard_by(player: PlayerId, messages: [Message]) -> Text {
+  messages.filter(message => message.to == player).map(message => message.text).join("")
 }
 
 // The cards that were last added to this seat's hand.
@@ -85,10 +85,10 @@ test "a game that empties the stock can have several winners" {
   expect not room.is_playing()
 }
 
-// A room in the middle of this game. Each player's client is the number of their seat.
+// A room in the middle of this game. Each player's id is the number of their seat.
 fn room_with(running: Game) -> Room {
   members =
-    List.filled_by(running.seats.size, at => Member { client: at, name: running.seats[at].name })
+    List.filled_by(running.seats.size, at => Member { id: at, name: running.seats[at].name })
   Room { name: "main", members, running }
 }
 
@@ -135,7 +135,7 @@ test "everyone is told why the game ended, and who won" {
   }
 
   ending = "\n\n{why} wins!\n  Cards: {cards}\nType start for another game.\n"
-  expect room.members.all(member => heard_by(member.client, messages).ends_with(ending))
+  expect room.members.all(member => heard_by(member.id, messages).ends_with(ending))
   expect not heard_by(2, messages).contains("too few")
   expect room.call_time(2, now() + 1h) fails :not_started
 }
@@ -144,9 +144,9 @@ test "the three minutes start again when the turn's holder leaves, and not when 
   (turn, leaver) = (each(0..4), each(0..4))
   began = now()
   var room = Room("main")
-  for client in 0..4 { _ = room.join(client, "player{client}") }
+  for player in 0..4 { _ = room.join(player, "player{player}") }
   _ = room.start(game.shuffled_deck(), Shuffler(), began - 1h)
-  for client in 0..4 + turn { _ = room.pass(client % 4, began) }
+  for player in 0..4 + turn { _ = room.pass(player % 4, began) }
   _ = room.leave(leaver, began + 2m)
 
   (slow, due) = if leaver == turn { ((turn + 1) % 4, began + 5m) } else { (turn, began + 3m) }
@@ -156,16 +156,16 @@ test "the three minutes start again when the turn's holder leaves, and not when 
 }
 
 // Deals a game, has these players leave it, and has the others pass until it's over.
-fn pass_out_a_game(edit room: Room, leavers: [ClientId]) {
+fn pass_out_a_game(edit room: Room, leavers: [PlayerId]) {
   _ = room.start(game.shuffled_deck(), Shuffler(), now())
   for leaver in leavers { _ = room.leave(leaver, now()) }
-  while room.running is some(running) { _ = room.pass(room.members[running.turn].client, now()) }
+  while room.running is some(running) { _ = room.pass(room.members[running.turn].id, now()) }
 }
 
 test "the lead moves on one seat after each game, even if its leader has left" {
   (leaver, second, third) = each((0, "b, c", "c, b"), (1, "c, a", "a, c"), (2, "b, a", "a, b"))
   var room = Room("main")
-  for client, name in ["a", "b", "c"] { _ = room.join(client, name) }
+  for player, name in ["a", "b", "c"] { _ = room.join(player, name) }
   pass_out_a_game(edit room, [leaver])
   expect room.summary() == "Table main: {second}.\n"
   pass_out_a_game(edit room, [])
@@ -207,9 +207,9 @@ test "only the mover hears what would have risen, and the game goes on as it wou
   }
 
   expect if expected.is_over() { room.running is none } else { room.running == expected }
-  for client in 0..3 {
-    news = heard_by(client, messages)
+  for player in 0..3 {
+    news = heard_by(player, messages)
     expect news.count("could have played") + news.count("held no chord")
-      == if client == 0 and not has_risen { 1 } else { 0 }
+      == if player == 0 and not has_risen { 1 } else { 0 }
   }
 }

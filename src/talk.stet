@@ -5,9 +5,8 @@ import shared_state { Tx }
 import tasks
 import server/listener
 import ./commands
-import ./hall { Hall, Shared }
+import ./hall { ClientId, Hall, Shared }
 import ./outbox
-import ./room { ClientId }
 import ./wording
 
 const max_line_size = 256

@@ -6,7 +6,7 @@
 part of room
 
 // The rooms may differ in their shufflers, their stocks' cards, and every hand but the viewer's.
-spec fn look_alike(a: Room, b: Room, viewer: ClientId) -> Bool {
+spec fn look_alike(a: Room, b: Room, viewer: PlayerId) -> Bool {
   Room { ..a, running: none } == Room { ..b, running: none }
     and a.is_playing() == b.is_playing()
     and if a.running is some(x) and b.running is some(y) {
@@ -16,14 +16,14 @@ spec fn look_alike(a: Room, b: Room, viewer: ClientId) -> Bool {
     }
 }
 
-spec fn games_look_alike(a: Game, b: Game, members: [Member], viewer: ClientId) -> Bool {
-  a.looks_like(b) and members.size == a.seats.size and every at, member in members {
-    member.client != viewer or a.seats[at].hand == b.seats[at].hand
-  }
+spec fn games_look_alike(a: Game, b: Game, members: [Member], viewer: PlayerId) -> Bool {
+  a.looks_like(b)
+    and members.size == a.seats.size
+    and every at, member in members { member.id != viewer or a.seats[at].hand == b.seats[at].hand }
 }
 
-// The same clients are sent messages in the same order, and the viewer's are the same.
-spec fn read_alike(a: [Message], b: [Message], viewer: ClientId) -> Bool {
+// The same players are sent messages in the same order, and the viewer's are the same.
+spec fn read_alike(a: [Message], b: [Message], viewer: PlayerId) -> Bool {
   a.size == b.size and every i in 0..a.size {
     a[i].to == b[i].to and (a[i].to != viewer or a[i].text == b[i].text)
   }
@@ -35,11 +35,11 @@ fn reply<E: Shown>(action: fn() -> List<Message> fails E) -> Reply {
   :sent(action() catch refusal { return :refused("{refusal}") })
 }
 
-spec fn replies_alike(a: Reply, b: Reply, viewer: ClientId) -> Bool {
+spec fn replies_alike(a: Reply, b: Reply, viewer: PlayerId) -> Bool {
   if a is :sent(first) and b is :sent(second) { read_alike(first, second, viewer) } else { a == b }
 }
 
-pub fn looking_hides(a: Room, b: Room, viewer: ClientId) -> Bool fails nothing {
+pub fn looking_hides(a: Room, b: Room, viewer: PlayerId) -> Bool fails nothing {
   proved require look_alike(a, b, viewer)
   claim result
 
@@ -52,7 +52,7 @@ pub fn looking_hides(a: Room, b: Room, viewer: ClientId) -> Bool fails nothing {
 }
 
 // This is all that `tables` and `compare` learn of a room, and all that decides when it closes.
-pub proof fn listing_hides(a: Room, b: Room, viewer: ClientId) {
+pub proof fn listing_hides(a: Room, b: Room, viewer: PlayerId) {
   require look_alike(a, b, viewer)
   claim a.summary() == b.summary() and a.is_playing() == b.is_playing()
   claim a.has_people() == b.has_people()
@@ -60,7 +60,7 @@ pub proof fn listing_hides(a: Room, b: Room, viewer: ClientId) {
 
 // A computer player never cheats. It's shown the same in both rooms, if the viewer is itself. To
 // any other viewer, the same computer player is to move at the same time.
-pub proof fn computer_turn_hides(a: Room, b: Room, viewer: ClientId) {
+pub proof fn computer_turn_hides(a: Room, b: Room, viewer: PlayerId) {
   require look_alike(a, b, viewer)
   claim if a.is_turn_of(viewer) { a.computer_turn() == b.computer_turn() }
   claim a.computer_turn()?.id == b.computer_turn()?.id
@@ -70,8 +70,8 @@ pub proof fn computer_turn_hides(a: Room, b: Room, viewer: ClientId) {
 pub fn adding_a_computer_hides(
   edit a: Room,
   edit b: Room,
-  viewer: ClientId,
-  id: ClientId,
+  viewer: PlayerId,
+  id: PlayerId,
   level: Level,
 ) -> ProofOnly<Bool> fails nothing {
   proved require look_alike(a, b, viewer)
@@ -83,7 +83,7 @@ pub fn adding_a_computer_hides(
 }
 
 // Nobody is dismissed during a game, and between games a room has no cards.
-pub fn dismissing_hides(a: Room, b: Room, viewer: ClientId, name: Str) -> Bool fails nothing {
+pub fn dismissing_hides(a: Room, b: Room, viewer: PlayerId, name: Str) -> Bool fails nothing {
   proved require look_alike(a, b, viewer)
   claim result
 
@@ -97,38 +97,38 @@ fn dismissal(room: Room, name: Str) -> Text {
 pub fn joining_hides(
   edit a: Room,
   edit b: Room,
-  viewer: ClientId,
-  client: ClientId,
+  viewer: PlayerId,
+  player: PlayerId,
   name: Str,
 ) -> ProofOnly<Bool> fails nothing {
   proved require look_alike(a, b, viewer)
   claim result
 
-  first = reply(() => a.join(client, name))
-  second = reply(() => b.join(client, name))
+  first = reply(() => a.join(player, name))
+  second = reply(() => b.join(player, name))
   proof_only(replies_alike(first, second, viewer) and look_alike(a, b, viewer))
 }
 
 pub fn calling_time_hides(
   a: Room,
   b: Room,
-  viewer: ClientId,
-  client: ClientId,
+  viewer: PlayerId,
+  player: PlayerId,
   now: MonotonicTime,
 ) -> ProofOnly<Bool> fails nothing {
   proved require look_alike(a, b, viewer)
   claim result
 
-  first = reply(() => a.call_time(client, now).1)
-  second = reply(() => b.call_time(client, now).1)
+  first = reply(() => a.call_time(player, now).1)
+  second = reply(() => b.call_time(player, now).1)
   proof_only(replies_alike(first, second, viewer))
 }
 
 pub fn leaving_hides(
   edit a: Room,
   edit b: Room,
-  viewer: ClientId,
-  client: ClientId,
+  viewer: PlayerId,
+  player: PlayerId,
   now: MonotonicTime,
 ) -> ProofOnly<Bool> fails nothing {
   proved require look_alike(a, b, viewer)
@@ -136,14 +136,14 @@ pub fn leaving_hides(
 
   if a.running is some(game_a) and b.running is some(game_b) {
     var x = copy game_a, y = copy game_b
-    at = a.seat_of(client)
+    at = a.seat_of(player)
     x.leave(at)
     y.leave(at)
     proof turn_hides(a.members.without(at), x, y, viewer)
   }
 
-  first = a.leave(client, now)
-  second = b.leave(client, now)
+  first = a.leave(player, now)
+  second = b.leave(player, now)
   proof_only(read_alike(first, second, viewer) and look_alike(a, b, viewer))
 }
 
@@ -151,7 +151,7 @@ pub fn leaving_hides(
 pub fn dealing_hides(
   edit a: Room,
   edit b: Room,
-  viewer: ClientId,
+  viewer: PlayerId,
   deck_a: List<Note>,
   deck_b: List<Note>,
   shuffler_a: Shuffler,
@@ -164,7 +164,7 @@ pub fn dealing_hides(
   if not a.is_playing() and a.members.size >= 2 {
     names = a.members.map(member => member.name)
     (x, y) = (Game.deal(names, deck_a, shuffler_a), Game.deal(names, deck_b, shuffler_b))
-    if a.members.find_where(member => member.client == viewer) is some(at)
+    if a.members.find_where(member => member.id == viewer) is some(at)
         and x.seats[at].hand != y.seats[at].hand {
       return proof_only(true)
     }
@@ -182,27 +182,27 @@ pub fn dealing_hides(
 pub fn passing_hides(
   edit a: Room,
   edit b: Room,
-  viewer: ClientId,
-  client: ClientId,
+  viewer: PlayerId,
+  player: PlayerId,
   now: MonotonicTime,
 ) -> ProofOnly<Bool> fails nothing {
   proved require look_alike(a, b, viewer)
   claim result
 
-  if a.running is some(x) and b.running is some(y) and a.members[x.turn].client == client {
-    if client == viewer and x.stock.last() != y.stock.last() { return proof_only(true) }
+  if a.running is some(x) and b.running is some(y) and a.members[x.turn].id == player {
+    if player == viewer and x.stock.last() != y.stock.last() { return proof_only(true) }
     move_a = pass_move(x, x.mover()) catch _ { return proof_only(false) }
     move_b = pass_move(y, y.mover()) catch _ { return proof_only(false) }
     prove games_look_alike(move_a.game, move_b.game, a.members, viewer)
-    _ = move_hides(a.members, client, move_a, move_b, viewer)
-    first = a.pass(client, now) catch _ { return proof_only(false) }
-    second = b.pass(client, now) catch _ { return proof_only(false) }
+    _ = move_hides(a.members, player, move_a, move_b, viewer)
+    first = a.pass(player, now) catch _ { return proof_only(false) }
+    second = b.pass(player, now) catch _ { return proof_only(false) }
     prove look_alike(a, b, viewer)
     return proof_only(read_alike(first, second, viewer) and look_alike(a, b, viewer))
   }
 
-  first = reply(() => a.pass(client, now))
-  second = reply(() => b.pass(client, now))
+  first = reply(() => a.pass(player, now))
+  second = reply(() => b.pass(player, now))
   proof_only(replies_alike(first, second, viewer) and look_alike(a, b, viewer))
 }
 
@@ -210,15 +210,15 @@ pub fn passing_hides(
 pub fn playing_hides(
   edit a: Room,
   edit b: Room,
-  viewer: ClientId,
-  client: ClientId,
+  viewer: PlayerId,
+  player: PlayerId,
   chord: Chord,
   now: MonotonicTime,
 ) -> ProofOnly<Bool> fails nothing {
   proved require look_alike(a, b, viewer)
   claim result
 
-  if a.running is some(x) and b.running is some(y) and a.members[x.turn].client == client {
+  if a.running is some(x) and b.running is some(y) and a.members[x.turn].id == player {
     (hand_a, hand_b) = (x.seats[x.turn].hand, y.seats[y.turn].hand)
     if chord.notes.any(note => hand_a.has(note) != hand_b.has(note)) { return proof_only(true) }
     if chord.notes.all(note => hand_a.has(note)) {
@@ -227,12 +227,12 @@ pub fn playing_hides(
       prove move_a.drawn.size == move_b.drawn.size
       prove move_a.news == move_b.news
       holds_other_cards = move_a.game.seats[x.turn].hand != move_b.game.seats[y.turn].hand
-      if client == viewer and holds_other_cards { return proof_only(true) }
-      prove if client == viewer { move_a.drawn == move_b.drawn }
+      if player == viewer and holds_other_cards { return proof_only(true) }
+      prove if player == viewer { move_a.drawn == move_b.drawn }
       prove games_look_alike(move_a.game, move_b.game, a.members, viewer)
-      expected = move_hides(a.members, client, move_a, move_b, viewer)
-      first = a.play(client, chord, now) catch _ { return proof_only(false) }
-      second = b.play(client, chord, now) catch _ { return proof_only(false) }
+      expected = move_hides(a.members, player, move_a, move_b, viewer)
+      first = a.play(player, chord, now) catch _ { return proof_only(false) }
+      second = b.play(player, chord, now) catch _ { return proof_only(false) }
       prove first == expected.0
       prove second == expected.1
       prove read_alike(first, second, viewer)
@@ -241,18 +241,18 @@ pub fn playing_hides(
     }
   }
 
-  first = reply(() => a.play(client, chord, now))
-  second = reply(() => b.play(client, chord, now))
+  first = reply(() => a.play(player, chord, now))
+  second = reply(() => b.play(player, chord, now))
   proof_only(replies_alike(first, second, viewer) and look_alike(a, b, viewer))
 }
 
 // This is ordinary code and not a lemma, so that its caller knows that these calls return.
 fn move_hides(
   members: [Member],
-  mover: ClientId,
+  mover: PlayerId,
   a: Move,
   b: Move,
-  viewer: ClientId,
+  viewer: PlayerId,
 ) -> (List<Message>, List<Message>) {
   proved require games_look_alike(a.game, b.game, members, viewer) and members.size <= 6
   proved require a.news == b.news
@@ -267,7 +267,7 @@ fn move_hides(
   (move_messages(members, mover, a), move_messages(members, mover, b))
 }
 
-proof fn turn_hides(members: [Member], a: Game, b: Game, viewer: ClientId) {
+proof fn turn_hides(members: [Member], a: Game, b: Game, viewer: PlayerId) {
   require games_look_alike(a, b, members, viewer), members.size <= 6
   claim a.is_over() == b.is_over()
   claim if turn_messages(members, a) returns first and turn_messages(members, b) returns second {

@@ -242,8 +242,8 @@ test "a computer player moves once in each of its turns, after one to two second
     sent = take_step(edit hall, step)
     now = Clock.monotonic()
     for name in rooms_in(hall).keys() {
-      person = rooms_in(hall).at(name).members.first_where(member => sent.has(member.client))
-      news = sent[person?.client else panic("a table has a person")]
+      person = rooms_in(hall).at(name).members.first_where(member => sent.has(member.id))
+      news = sent[person?.id else panic("a table has a person")]
       movers = news.lines()
         .filter(line => line.contains(" plays ") or line.contains(" passes, "))
         .map(line => line.cut(' ').0)

@@ -5,9 +5,9 @@ import random
 import tasks
 import server/scenarios { wait, write_bytes }
 import ../commands { Command }
-import ../hall { Hall, clients_in, room_name_of, rooms_in }
+import ../hall { ClientId, Hall, clients_in, room_name_of, rooms_in }
 import ../helpers
-import ../room { ClientId, game_in }
+import ../room { game_in }
 import ./scene { RawClient, seat, send, with_server }
 import ./steps {
   apply, chord_from, choose_mixed_step, choose_step, full_hall, has_turn, take_step, take_text,
@@ -255,7 +255,7 @@ fn longest_name(client: ClientId) -> Text { "{client}".repeat(16) }
 fn expect_all_hear(edit hall: Hall, client: ClientId, command: Command, phrase: Str) {
   sent = take_step(edit hall, :command(client, command))
   for member in rooms_in(hall).at("x").members {
-    expect sent[member.client].contains(phrase) and not sent[member.client].contains("missed")
+    expect sent[member.id].contains(phrase) and not sent[member.id].contains("missed")
   }
 }
 
@@ -277,7 +277,7 @@ test "players who take their turns hear everything at once, however fast they pl
     expect_all_hear(edit hall, 1, :start, "  hand ")
     while game_in(rooms_in(hall).at("x")) is some(running) {
       choice = helpers.rising_chord(running.top, running.seats[running.turn].hand)
-      mover = rooms_in(hall).at("x").members[running.turn].client
+      mover = rooms_in(hall).at("x").members[running.turn].id
       expect_all_hear(
         edit hall,
         mover,
@@ -301,7 +301,7 @@ fn play_against_ann(edit hall: Hall, players: Int, name_size: Size) {
       continue
     }
 
-    mover = rooms_in(hall).at("x").members[running.turn].client
+    mover = rooms_in(hall).at("x").members[running.turn].id
     chord = chord_from(running.seats[running.turn].hand)
     apply(edit hall, :command(mover, if chord is some(held) { :play(held) } else { :pass }))
   }

@@ -6,9 +6,9 @@ import server/scenarios
 import ../chords { Note }
 import ../commands { Command }
 import ../game { with_other_secrets }
-import ../hall { Hall, clients_in, replace_game_at, rooms_in }
+import ../hall { ClientId, Hall, clients_in, replace_game_at, rooms_in }
 import ../helpers
-import ../room { ClientId, game_in }
+import ../room { game_in }
 import ./scene { choose_move, connect, receive, seat, send, with_server }
 import ./steps { Step, choose_mixed_step, choose_step, full_hall, take_step, take_text }
 
@@ -24,7 +24,7 @@ fn copy_games_with_other_secrets(edit hall: Hall, real: Hall, viewer: ClientId, 
 
   for name in rooms_in(real).keys().sorted() {
     running = game_in(rooms_in(real).at(name)) else continue
-    at = rooms_in(real).at(name).members.find_where(member => member.client == viewer)
+    at = rooms_in(real).at(name).members.find_where(member => member.id == viewer)
     replace_game_at(edit hall, name, with_other_secrets(running, at, shown, drawn))
   }
 }

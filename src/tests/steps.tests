@@ -5,9 +5,9 @@ import tasks
 import ../chords { Chord, Note }
 import ../commands { Command }
 import ../computer { Level }
-import ../hall { Hall, clients_in, empty_hall, has_client, room_name_of, rooms_in }
+import ../hall { ClientId, Hall, clients_in, empty_hall, has_client, room_name_of, rooms_in }
 import ../helpers
-import ../room { ClientId, game_in }
+import ../room { game_in }
 
 pub type Step = command(ClientId, Command) | reconnect(ClientId) | wait | tick
 
@@ -29,7 +29,7 @@ pub fn choose_step(hall: Hall, is_skilled: Bool, moves_in_ten: Int = 7) -> Step 
   if room_name_of(hall, client) is some(name)
       and game_in(rooms_in(hall).at(name)) is some(running)
       and Random.below(10) < moves_in_ten {
-    mover = rooms_in(hall).at(name).members[running.turn].client
+    mover = rooms_in(hall).at(name).members[running.turn].id
     hand = running.seats[running.turn].hand
     choice = if is_skilled { helpers.rising_chord(running.top, hand) } else { chord_from(hand) }
     return :command(mover, if choice is some(chord) { :play(chord) } else { :pass })
@@ -99,5 +99,5 @@ pub fn take_step(edit hall: Hall, step: Step) -> Map<ClientId, Text> {
 pub fn has_turn(hall: Hall, client: ClientId) -> Bool {
   room_name_of(hall, client) is some(name)
     and game_in(rooms_in(hall).at(name)) is some(running)
-    and rooms_in(hall).at(name).members[running.turn].client == client
+    and rooms_in(hall).at(name).members[running.turn].id == client
 }
