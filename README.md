@@ -1,31 +1,69 @@
 # Forever Upward
 
-A shedding card game for two to six, with no highest play. Each chord must seem to rise from the
-last, around a circle of twelve notes. It's a TCP server, and any line-by-line client can play.
+Forever Upward is a card game for two to six players, who race to empty their hands by laying chords.
+Each chord must seem to rise from the last. The twelve notes form a circle, so there's no highest
+play, and the music can seem to climb forever. This program is the game's TCP server. You play it
+from any line-by-line client, against other people or against computer players.
+
+## Running the server
+Build the server, and tell it where to listen.
 
     stet build
     tmp/main --listen 127.0.0.1:9000
 
-Each player connects, as with `nc 127.0.0.1 9000`, and types `join NAME`. Then anyone types `start`.
-To play alone, type `bot` first. Games are kept in memory.
+It prints `listening on 127.0.0.1:9000`, and runs until you stop it. Games are kept in memory, so they
+end when it does.
 
 The server suits people who trust each other's manners. There are no accounts, tables have no host or
 password, there's no limit for each address, and nothing is encrypted.
 
-## How to play
-You're dealt 14 cards, and C E G is on the table. On your turn, type three or four different notes
-that you hold, in any order. The server pairs the old notes with yours by least total movement.
+## Your first game
+In another terminal, connect with a client such as `nc`.
+
+    nc 127.0.0.1 9000
+
+Below, `>` marks what you type, and isn't part of it. These lines show how one chord rises to another,
+seat you at a table, add a computer player and deal.
+
+    FOREVER UPWARD
+    Race to empty your hand, by laying chords that seem to rise forever.
+    Type join NAME to sit down, or help for the rules.
+    Once you're seated, type bot to add a computer player.
+    > compare C E G to C F A
+    From C E G to C F A, the chord rose.
+      C>C 0, E>F +1, G>A +2  (moves 3, net +3)
+    > join ann
+    ann sits down. Table main: ann.
+    > bot
+    easy-1 sits down. Table main: ann, easy-1.
+    Type start when everyone is here.
+    > start
+    Everyone is dealt 14 cards.
 
     Your turn. Rise from C E G, or pass.
-      Lap [............] 0/12  Stock 89  Cards: ann 14, bob 14
+      Lap [............] 0/12  Stock 89  Cards: ann 14, easy-1 14
       table  C  .  .  .  E  .  .  G  .  .  .  .
+
+Your hand comes next, with a column for each note. **The cards are shuffled, so what follows is one
+deal among many, and yours will differ.** Type three or four different notes from your own hand, or
+type `pass`. A good first try is a chord that's a step or two to the right of the one on the table.
+
       hand   .  C# D  D# E  F  F# G  G# .  A# .
                       D#    F  F#    G#
                             F
-    C# E A#
+    > C# E A#
     ann plays C# E A#.
     From C E G to C# E A#, the chord rose.
       C>C# +1, E>E 0, G>A# +3  (moves 4, net +4)
+
+The computer player moves next, and then it's your turn again. To play with friends, have each of them
+connect and type `join NAME` before the deal. Anyone may sit at a waiting table, and anyone seated may
+type `start`.
+
+## How to play
+You're dealt 14 cards, and C E G is on the table. On your turn, type three or four different notes
+that you hold, in any order. The server pairs the old notes with yours by least total movement, and
+gives one of three verdicts.
 
 | The chord | If | Then you |
 |-|-|-|
@@ -35,10 +73,12 @@ that you hold, in any order. The server pairs the old notes with yours by least 
 
 Each rise adds its net steps to a climb that everyone shares. Whoever brings that to 12 completes a
 lap, and plays again. If you're left with one or two cards, you draw back up to three. The first
-with no cards wins.
+with no cards wins. If the stock runs out, all who have the fewest cards win, and if everyone else
+leaves, you do.
 
 After a pass, a fall or a hover, you're told what would have risen, from your hand as it was before
-you drew. Only you read that line, since it tells of your hand.
+you drew. Only you read that line, since it tells of your hand. In one deal among many, it looks like
+this.
 
     ann passes, and draws a card.
     ann could have played C# F G#.
@@ -77,8 +117,8 @@ leading in turn.
 
 ### Floods and slow connections
 **If you read at least 1,000 bytes a second, you read of your turn within a minute of its start,**
-whatever others type. What you ask for yourself, such as `help`, or moves typed faster than you read
-their news, comes on top of that.
+whatever others type. That minute doesn't cover delay from what you type yourself, such as `help`, or
+moves typed faster than you read their news.
 
 So when others come, go and deal over and over, you're sent 5 KB of that news at once, and then 500
 bytes a second. If there's more, you get only the latest, and are told that you missed some. Nobody's
@@ -88,6 +128,8 @@ Nothing that others type can cost you your connection, or keep your move from be
 you read nothing. They can unseat you only by `timeout`.
 
 ## What's proved
+The compiler proves each of these for every input.
+
 Chords
 - A chord rises exactly when every closest pairing moves upward overall, and falls exactly when
   every one moves downward. The pairings that are picked to be shown are closest ones.
@@ -131,48 +173,70 @@ Computer players
 - `dismiss` picks only a computer player of that name, never a person, and never during a game.
 
 News
-- When news is added to what's waiting for you, it's kept whole and comes last, whatever is skipped to
-  make room. News that's marked as a move, or as your own doing, isn't held back.
+- Until your connection begins to close, news that's added to what's waiting for you is kept whole and
+  comes last, whatever is skipped to make room.
+- News that's marked as a move, or as your own doing, isn't held back.
 
-### Where the proofs stop
-The proofs don't rule out a crash or a hang. Apart from that last one, they end at what one table
-decides, before that's put into words and sent. These are only tested:
+## What's only tested
+The proofs about games and tables end at what one table decides, before that's put into words and
+sent. Of the sending, only the two sentences under "News" are proved. No proof rules out a crash or a
+hang. Tests check each of the following, but nothing proves it.
 
-- **Words.** Reading what you type, and wording every reply. That includes the verdict, the winners'
-  names, and naming the chord that would have risen or saying that there was none.
-- **Delivery.** That each message reaches only the player it's for, with no secret added and no news
-  from another table. That includes refusals such as "You don't hold F", which tell of a hand. In one
-  test, two servers with different hidden cards must tell a player the same for 12,000 random steps.
-- **Verdicts.** That any two chords do get one. All 511,225 pairs are tried.
-- **What would have risen.** The line's place in the news, that a rise has none, and that it changes
-  nothing in the game.
-- **Shuffling back.** That nobody can tell where beaten chords or a leaver's cards went in the stock.
-- **Running a table.** That it keeps the game as the deal and each move leave it, and knows the right
-  time. Also who leads the next game, and closing a table. The list in `tables` is compared with a
-  plain model for 8,000 random steps.
-- **Connections.** Matching each to its player and table, and handling slow, quiet or lost ones. All
-  that "Floods and slow connections" promises, including the minute. That a crowd is welcomed, and
-  that `look` is answered while 10,000 people type `tables`, each within a second.
-- **Computer players.** That one does move, once in each turn and within two seconds, even at 200
-  tables. Also their names, their odds, when they pass, and that `hard` sheds its last cards and wins
-  its share.
+- **Words.** The server reads what you type, and words every reply correctly. That includes the
+  verdict, the winners' names, and naming the chord that would have risen or saying that there was none.
+- **Delivery.** Each message reaches only the player it's for, with no secret added and no news from
+  another table. That includes refusals such as "You don't hold F", which tell of a hand. In one test,
+  two servers with different hidden cards must tell a player the same for 12,000 random steps.
+- **Verdicts.** Any two chords get a verdict. A test tries all 511,225 pairs.
+- **What would have risen.** That line comes at the right place in the news, never follows a rise, and
+  changes nothing in the game.
+- **Shuffling back.** Nobody can tell where beaten chords or a leaver's cards went in the stock.
+- **Running a table.** A table keeps the game as the deal and each move leave it, and knows the right
+  time. It gives the next game's lead to the right player, and closes when its last person goes. A test
+  compares the list in `tables` with a plain model for 8,000 random steps.
+- **Connections.** Each connection is matched to its player and table, and slow, quiet and lost ones
+  are handled. The server keeps every promise in "Floods and slow connections", including the minute.
+  Each newcomer in a crowd is welcomed within a second, and `look` is answered within a second while
+  10,000 people type `tables`.
+- **Computer players.** A computer player moves once in each of its turns, within two seconds, even
+  when 200 tables are playing. Each has the right name, chooses with the right odds, and passes when it
+  should. `hard` sheds its last cards when it can, and wins its share of games.
 
-That a connection never takes a second seat at a table is checked each time someone sits down.
+Each time someone sits down, the server checks that their connection has no seat at that table yet.
 
-These can still happen:
-
+### What can still happen
 - An overloaded server can make any reply late, and a computer player's move too.
 - Others can guess at your cards. Everyone sees the beaten chords, so counting cards gives the odds.
   Moves hint at a hand too: a computer player passes only when it has no rising chord.
 - How long a move takes depends slightly on the hand. No proof or test covers what that gives away.
 
 ## Where things are
-In src/, chords and ear judge chords. game has the rules of play, and shuffler puts cards back in the
-stock. room is one table, hall is all that connections share, and directory keeps its waiting tables
-in order. commands reads lines, wording writes them, and talk runs a connection. outbox holds what a
-client has yet to be sent, and allowance paces it. computer picks a computer player's move, and pacer
-has it made on time. hindsight finds what would have risen. The longer proofs are in src/lemmas/.
+The program is in src/, and its longer proofs are in src/lemmas/.
 
-The scripts in test/ run the built server. play.py plays 40 games at once, computers.py times the
-computer players, flood.py floods a slow reader, and welcome.py and tables.py time crowds.
-slow/flood.py runs the floods for minutes, by hand. NOTES.md has the smaller rules.
+| Module | What it does |
+|-|-|
+| main | Reads the options, and starts the server |
+| chords, ear | Define notes and chords, and judge whether one chord rises from another |
+| game, shuffler | Apply the rules of play, and put cards back in the stock |
+| hindsight | Finds what would have risen |
+| computer, pacer | Pick a computer player's move, and have it made on time |
+| room | Runs one table, and decides what each player there is told |
+| hall, directory | Hold all that connections share, and keep the waiting tables in order |
+| outbox, allowance | Hold what a client has yet to be sent, and pace its news |
+| talk | Runs one connection |
+| commands | Reads a typed line |
+| wording | Has every sentence that players read, apart from refusals |
+
+Each refusal is worded beside its type, in commands, room or game.
+
+A module's own tests are beside it, as in src/outbox.tests. The subjects that span several modules
+are in src/tests/: tables, games, secrets, computer_players and floods. Two files there hold helpers.
+scene.tests runs the real main on a simulated network, and steps.tests drives a hall at random.
+src/helpers.tests has helpers for chords.
+
+The scripts in test/ run the built server, and share driver.py. play.py plays 40 games at once,
+computers.py times the computer players, flood.py floods a slow reader, welcome.py and tables.py time
+crowds, and options.py checks the exit codes. slow/flood.py runs the floods for minutes, by hand.
+
+`stet prove --thorough` checks the proofs, and `stet test --thorough --scripts` runs the tests. NOTES.md
+has the rules that must always hold, and the smaller ones that this page leaves out.

@@ -3,6 +3,37 @@ import tasks
 import server/scenarios { close, wait }
 import ./scene { choose_move, receive, seat, send, with_server }
 
+test "the first game in README.md runs as shown, as far as the hand" with scenarios {
+  with_server(() => {
+    var screen = receive("ann")
+    for line in ["compare C E G to C F A", "join ann", "bot", "start"] {
+      screen.add("> {line}\n" + send("ann", "{line}\n"))
+    }
+
+    expect screen.cut_text("  hand ").0 == """
+      FOREVER UPWARD
+      Race to empty your hand, by laying chords that seem to rise forever.
+      Type join NAME to sit down, or help for the rules.
+      Once you're seated, type bot to add a computer player.
+      > compare C E G to C F A
+      From C E G to C F A, the chord rose.
+        C>C 0, E>F +1, G>A +2  (moves 3, net +3)
+      > join ann
+      ann sits down. Table main: ann.
+      > bot
+      easy-1 sits down. Table main: ann, easy-1.
+      Type start when everyone is here.
+      > start
+      Everyone is dealt 14 cards.
+
+      Your turn. Rise from C E G, or pass.
+        Lap [............] 0/12  Stock 89  Cards: ann 14, easy-1 14
+        table  C  .  .  .  E  .  .  G  .  .  .  .
+
+      """
+  })
+}
+
 test "a game is played to its end, from only what the players are shown" with scenarios {
   with_server(() => {
     names: List<Str> = ["ann", "bob", "cy"]
